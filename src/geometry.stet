@@ -8,6 +8,8 @@ pub type Coordinate = Meters where -1_000_000_000 <= it <= 1_000_000_000
 // x grows to the east, and y to the north.
 pub data Position { x: Coordinate, y: Coordinate }
 
+pub fn Position.text(self) -> Text { "{@x} {@y}" }
+
 // A rectangle includes all four of its edges.
 pub data Rectangle { west: Coordinate, south: Coordinate, east: Coordinate, north: Coordinate }
   where west <= east, south <= north
@@ -22,6 +24,8 @@ pub fn Rectangle.between(a: Position, b: Position) -> Rectangle {
 pub fn Rectangle.holds(self, position: Position) -> Bool {
   @west <= position.x <= @east and @south <= position.y <= @north
 }
+
+pub fn Rectangle.text(self) -> Text { "{@west} {@south} {@east} {@north}" }
 
 const farthest: Meters = 10_000_000_000
 

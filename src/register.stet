@@ -1,0 +1,79 @@
+// All of a project's seedlings, and the changes that field staff can make to them. How they're
+// divided among squares is left to the layout module.
+import ./geometry { Position, Rectangle }
+import ./seedling { Seedling, Status, Tag }
+
+pub type Refusal = unknown_tag(Tag) | tag_in_use(Seedling) | off_the_land(Position, land: Rectangle)
+
+pub fn Refusal.message(self) -> Text {
+  match self {
+    :unknown_tag(tag) => "there's no seedling {tag}"
+    :tag_in_use(other) => "seedling {other.tag} is already planted at {other.position.text()}"
+    :off_the_land(position, land) => "{position.text()} is outside the land, which is {land.text()}"
+  }
+}
+
+pub type Register { pub readonly land: Rectangle, pub readonly by_tag: Map<Tag, Seedling> = Map() }
+  claim every tag, seedling in @by_tag { seedling.tag == tag and @land.holds(seedling.position) }
+
+  // No seedling is ever removed.
+  claim every method {
+    every tag, _ in old @by_tag { @by_tag.has(tag) }
+  }
+
+pub fn Register.new(land: Rectangle) -> Register { Register { land } }
+
+spec fn changes_only(tag: Tag, was: Register, now: Register) -> Bool {
+  now.land == was.land and every other: Tag {
+    other == tag or now.by_tag.get(other) == was.by_tag.get(other)
+  }
+}
+
+pub fn Register.find(self, tag: Tag) -> Seedling {
+  @by_tag.get(tag) else fail Refusal.unknown_tag(tag)
+}
+
+// Adds the seedling, or replaces the one that has its tag.
+pub fn Register.put(edit self, seedling: Seedling) {
+  if not @land.holds(seedling.position) { fail Refusal.off_the_land(seedling.position, @land) }
+  @by_tag[seedling.tag] = seedling
+}
+
+// Planting a seedling again in the same place changes nothing, not even its status, so it's safe to
+// repeat after a power cut.
+pub fn Register.plant(edit self, seedling: Seedling) {
+  claim changes_only(seedling.tag, old self, self)
+  claim if (old @by_tag).get(seedling.tag) is some(existing) {
+    identical(self, old self) and succeeds == (existing.position == seedling.position)
+  } else {
+    succeeds == @land.holds(seedling.position)
+      and if succeeds { @by_tag.get(seedling.tag) == seedling } else { identical(self, old self) }
+  }
+
+  existing = @by_tag.get(seedling.tag) else return @put(seedling)
+  if existing.position != seedling.position { fail Refusal.tag_in_use(existing) }
+}
+
+pub fn Register.move(edit self, tag: Tag, position: Position) {
+  claim changes_only(tag, old self, self)
+  claim succeeds == ((old @by_tag).has(tag) and @land.holds(position))
+  claim if succeeds {
+    @by_tag[tag] == Seedling { ..(old @by_tag)[tag], position }
+  } else {
+    identical(self, old self)
+  }
+
+  @put(Seedling { ..@find(tag), position })
+}
+
+pub fn Register.mark(edit self, tag: Tag, status: Status) {
+  claim changes_only(tag, old self, self)
+  claim succeeds == (old @by_tag).has(tag)
+  claim if succeeds {
+    @by_tag[tag] == Seedling { ..(old @by_tag)[tag], status }
+  } else {
+    identical(self, old self)
+  }
+
+  @put(Seedling { ..@find(tag), status })
+}
