@@ -1,0 +1,108 @@
+// Decides which squares split and which rejoin, and shares the seedlings out among them.
+import ./geometry { Corner, Position, Rectangle, Square }
+import ./seedling { Seedling, Status }
+
+// How many seedlings a square holds before it's crowded.
+pub type Capacity = Int where it >= 1
+
+// A square with its seedlings, which is what one file holds.
+pub data Sheet { square: Square, seedlings: List<Seedling> }
+
+fn is_one_spot(seedlings: [Seedling]) -> Bool {
+  seedlings.all(each => each.position == seedlings[0].position)
+}
+
+// A square that has split stays so until it's half empty, so that moving one seedling back and
+// forth doesn't split and rejoin it each time. No split can separate seedlings at one position.
+fn needs_quarters(seedlings: [Seedling], capacity: Capacity, was_split: Bool) -> Bool {
+  limit = if was_split { capacity / 2 } else { capacity }
+  seedlings.size > limit and not is_one_spot(seedlings)
+}
+
+// Returns the squares that should be active within `square`, given those that were.
+pub fn arrange(
+  square: Square,
+  seedlings: [Seedling],
+  capacity: Capacity,
+  were_active: [Square],
+) -> List<Sheet> {
+  proved require every each in seedlings { square.holds(each.position) }
+  decreases square.side.units
+
+  // The squares leave no gap, and don't overlap.
+  claim every position: Position {
+    result.count(sheet => sheet.square.holds(position))
+      == if square.holds(position) { 1 } else { 0 }
+  }
+
+  // Each seedling is on the sheet of the square that it stands in, and none is lost or made up.
+  claim every sheet in result {
+    every each in sheet.seedlings { sheet.square.holds(each.position) }
+  }
+
+  claim every each: Seedling {
+    result.sum(sheet => sheet.seedlings.count_of(each)) == seedlings.count_of(each)
+  }
+
+  // No total changes.
+  claim every area: Rectangle, status: Status {
+    result.sum(sheet => sheet.seedlings.count(each => each.counts_as(status, area)))
+      == seedlings.count(each => each.counts_as(status, area))
+  }
+
+  // Splitting always ends, and seedlings at one position don't even start it.
+  claim terminates
+  claim if every a in seedlings {
+    every b in seedlings { a.position == b.position }
+  } {
+    result.size == 1
+  }
+
+  // A square is only left crowded if splitting can't help.
+  claim every sheet in result {
+    sheet.seedlings.size <= capacity or is_one_spot(sheet.seedlings) or not sheet.square.can_split()
+  }
+
+  was_split = were_active.any(active => active.side < square.side)
+  if not (square.can_split() and needs_quarters(seedlings, capacity, was_split)) {
+    return [Sheet { square, seedlings }]
+  }
+
+  var sheets = List<Sheet>()
+  for at, corner in Corner.all {
+    invariant every position: Position {
+      sheets.count(sheet => sheet.square.holds(position))
+        == if is_in_first_quarters(square, at, position) { 1 } else { 0 }
+    }
+
+    invariant every each: Seedling {
+      sheets.sum(sheet => sheet.seedlings.count_of(each))
+        == if is_in_first_quarters(square, at, each.position) {
+          seedlings.count_of(each)
+        } else {
+          0
+        }
+    }
+
+    invariant every area: Rectangle, status: Status {
+      sheets.sum(sheet => sheet.seedlings.count(each => each.counts_as(status, area)))
+        == seedlings.count(each => {
+          each.counts_as(status, area) and is_in_first_quarters(square, at, each.position)
+        })
+    }
+
+    quarter = square.quarter(corner)
+    inside = seedlings.filter(each => quarter.holds(each.position))
+    sheets += arrange(quarter, inside, capacity, were_active.filter(each => quarter.encloses(each)))
+  }
+
+  sheets
+}
+
+spec fn is_in_first_quarters(square: Square, count: Int, position: Position) -> Bool {
+  if not square.can_split() { return false }
+  (count > 0 and square.quarter(:sw).holds(position))
+    or (count > 1 and square.quarter(:se).holds(position))
+    or (count > 2 and square.quarter(:nw).holds(position))
+    or (count > 3 and square.quarter(:ne).holds(position))
+}
