@@ -1,0 +1,164 @@
+// The names and the text of a register's files. Each file has a heading, then its lines, and then a
+// checksum, which shows that it's complete.
+//
+//     square 0.00 655.36 655.36
+//     17 12.50 700.00 alive
+//     end 17be6701
+import crc
+import ./geometry { Coordinate, Corner, Meters, Position, Rectangle, Square }
+import ./layout { Capacity, Sheet }
+import ./seedling { Seedling, Status, Tag }
+
+pub const settings_name = "register.txt"
+pub const pending_name = "pending.txt"
+
+const settings_heading = "grove register 1"
+const pending_heading = "pending"
+
+// Something in the register's folder that can't be trusted.
+pub data Damage { file: Text, problem: Text }
+
+pub data Settings { land: Rectangle, capacity: Capacity }
+
+pub fn Settings.root(self) -> Square { Square.around(@land) }
+
+// A square's name lists the quarters that lead to it, as in square-nw-se.txt.
+pub fn name_of(square: Square, root: Square) -> Text {
+  var name = "square", above = root
+  while above != square {
+    corner = Corner.all.first_where(each => above.quarter(each).encloses(square))
+      else panic("every square comes from splitting the root")
+    name.add("-{corner.name}")
+    above = above.quarter(corner)
+  }
+
+  "{name}.txt"
+}
+
+// Returns none for a file that isn't a square's.
+pub fn square_named(name: Str, root: Square) -> Square? {
+  words = (try name.strip_suffix(".txt")).split('-').list()
+  ["square", ..] = words else return none
+  var square = root
+  for word in words[1..] {
+    if not square.can_split() { return none }
+    square = square.quarter(try Corner.from_name(word))
+  }
+
+  square
+}
+
+pub fn seedling_line(seedling: Seedling) -> Text {
+  "{seedling.tag} {seedling.position.x} {seedling.position.y} {seedling.status.name}\n"
+}
+
+pub fn parse_seedling(line: Str) -> Seedling? {
+  [tag, x, y, status] = line.words().list() else return none
+  Seedling {
+    tag: try Tag.of(try tag.to_int()),
+    position: try parse_position(x, y),
+    status: try Status.from_name(status),
+  }
+}
+
+fn parse_position(x: Str, y: Str) -> Position? {
+  Position { x: try Coordinate.of(try Meters.read(x)), y: try Coordinate.of(try Meters.read(y)) }
+}
+
+fn end_line(contents: [u8]) -> Text { "end {crc.crc32(0, contents).hex(8)}" }
+
+fn sealed(heading: Str, lines: Str) -> Text {
+  contents = "{heading}\n{lines}"
+  "{contents}{end_line(contents)}\n"
+}
+
+// Returns all that comes before the checksum's line.
+fn checked_contents(file: Str, bytes: [u8]) -> [u8] {
+  some(lines) = bytes.strip_suffix("\n") else fail Damage { file, problem: "it's cut short" }
+  (_, last) = lines.cut_last('\n')
+  if last is not some(end) or not end.starts_with("end ") {
+    fail Damage { file, problem: "it's cut short" }
+  }
+
+  contents = lines[..lines.size - end.size]
+  expected = end_line(contents)
+  if end != expected.bytes {
+    fail Damage { file, problem: "its checksum is wrong; its lines add up to `{expected}`" }
+  }
+
+  contents
+}
+
+pub fn is_complete(bytes: [u8]) -> Bool {
+  _ = checked_contents("", bytes) catch _ { return false }
+  true
+}
+
+// Returns the lines between the heading and the checksum.
+fn unsealed(file: Str, heading: Str, bytes: [u8]) -> List<Str> {
+  text = checked_contents(file, bytes).utf8() else fail Damage { file, problem: "it isn't text" }
+  lines = text.strip_prefix("{heading}\n")
+    else fail Damage { file, problem: "it should begin with `{heading}`" }
+  lines.lines()
+}
+
+pub fn seedling_lines(seedlings: [Seedling]) -> Text {
+  seedlings.sorted_by(each => each.tag).map(seedling_line).join("")
+}
+
+fn parse_seedlings(file: Str, heading: Str, bytes: [u8]) -> List<Seedling> {
+  var seedlings = List<Seedling>()
+  for at, line in unsealed(file, heading, bytes) {
+    seedling = parse_seedling(line)
+      else fail Damage { file, problem: "line {at + 2} isn't a seedling" }
+    seedlings.push(seedling)
+  }
+
+  seedlings
+}
+
+fn square_heading(square: Square) -> Text { "square {square.west} {square.south} {square.side}" }
+
+pub fn sheet_text(sheet: Sheet) -> Text {
+  sealed(square_heading(sheet.square), seedling_lines(sheet.seedlings))
+}
+
+pub fn parse_sheet(file: Str, square: Square, bytes: [u8]) -> List<Seedling> {
+  claim if succeeds {
+    every each in result { square.holds(each.position) }
+  }
+
+  seedlings = parse_seedlings(file, square_heading(square), bytes)
+  if seedlings.first_where(each => not square.holds(each.position)) is some(stray) {
+    fail Damage { file, problem: "seedling {stray.tag} is outside this square" }
+  }
+
+  seedlings
+}
+
+pub fn pending_text(seedlings: [Seedling]) -> Text {
+  sealed(pending_heading, seedling_lines(seedlings))
+}
+
+pub fn parse_pending(bytes: [u8]) -> List<Seedling> {
+  parse_seedlings(pending_name, pending_heading, bytes)
+}
+
+pub fn settings_text(settings: Settings) -> Text {
+  sealed(settings_heading, "land {settings.land.text()}\ncapacity {settings.capacity}\n")
+}
+
+pub fn parse_settings(bytes: [u8]) -> Settings {
+  settings_in(unsealed(settings_name, settings_heading, bytes))
+    else fail Damage { file: settings_name, problem: "it should give the land and the capacity" }
+}
+
+fn settings_in(lines: [Str]) -> Settings? {
+  [land_line, capacity_line] = lines else return none
+  ["land", west, south, east, north] = land_line.words().list() else return none
+  ["capacity", capacity] = capacity_line.words().list() else return none
+  Settings {
+    land: Rectangle.between(try parse_position(west, south), try parse_position(east, north)),
+    capacity: try Capacity.of(try capacity.to_int()),
+  }
+}

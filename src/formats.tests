@@ -1,0 +1,56 @@
+const root = Square { west: 0, south: 0, side: 1310.72 }
+const northwest = Square { west: 0, south: 655.36, side: 655.36 }
+const planted = Seedling { tag: 17, position: Position { x: 12.5, y: 700 }, status: :alive }
+const sample = "square 0.00 655.36 655.36\n17 12.50 700.00 alive\nend 17be6701\n"
+
+test "a square's file has its place, its seedlings and a CRC-32" {
+  expect sheet_text(Sheet { square: northwest, seedlings: [planted] }) == sample
+  expect parse_sheet("f", northwest, sample) == [planted]
+}
+
+test "a file that's cut short or changed anywhere is incomplete" {
+  at = each(0..sample.size)
+  expect not is_complete(sample.bytes[..at])
+  var changed = copy sample.bytes
+  changed[at] = changed[at] ^ each(1, 0x20, 0x80)
+  expect not is_complete(changed)
+  expect parse_sheet("f", northwest, changed) fails Damage { .. }
+}
+
+test "a complete file is refused if it's another square's, or has a wrong line" {
+  heading = square_heading(northwest)
+  expect parse_sheet("f", root, sample) fails Damage {
+    problem: "it should begin with `square 0.00 0.00 1310.72`",
+    ..,
+  }
+
+  expect parse_sheet("f", northwest, sealed(heading, "17 0 655.35 alive\n")) fails Damage {
+    problem: "seedling 17 is outside this square",
+    ..,
+  }
+
+  line =
+    each("", "17 0 700", "-1 0 700 dead", "17 0.001 700 dead", "17 1e10 700 dead", "17 0 700 ok")
+  expect parse_sheet("f", northwest, sealed(heading, "{line}\n")) fails Damage {
+    problem: "line 2 isn't a seedling",
+    ..,
+  }
+}
+
+test "any seedlings and settings read back" (seedlings: List<Seedling>, settings: Settings) {
+  expect parse_pending(pending_text(seedlings)) == seedlings.sorted_by(seedling => seedling.tag)
+  expect parse_settings(settings_text(settings)) == settings
+}
+
+test "a square is found by its name" (corners: List<Corner>) {
+  var square = root
+  for corner in corners.first_items(17) { square = square.quarter(corner) }
+  expect square_named(name_of(square, root), root) == square
+}
+
+test "other names aren't squares" {
+  expect name_of(northwest.quarter(:se), root) == "square-nw-se.txt"
+  too_deep = "square{"-sw".repeat(18)}.txt"
+  name = each("square-.txt", "square-up.txt", "square.txt~", "squares.txt", ".txt", too_deep)
+  expect square_named(name, root) is none
+}
