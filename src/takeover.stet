@@ -1,0 +1,61 @@
+// Decides which squares are active when parent and child files lie side by side.
+import ./geometry { Corner, Position, Square }
+
+// A square is complete if its own file is, or if it has split and all four of its children are.
+pub spec fn is_complete(square: Square, files: Set<Square>) -> Bool {
+  decreases (square.side.units, 1)
+
+  files.has(square) or has_complete_children(square, files)
+}
+
+spec fn has_complete_children(square: Square, files: Set<Square>) -> Bool {
+  decreases (square.side.units, 0)
+
+  square.can_split()
+    and is_complete(square.quarter(:sw), files)
+    and is_complete(square.quarter(:se), files)
+    and is_complete(square.quarter(:nw), files)
+    and is_complete(square.quarter(:ne), files)
+}
+
+// Returns the active squares within `square`, given those whose files are complete. Returns none if
+// they leave some of it uncovered.
+pub fn active_squares(square: Square, files: Set<Square>) -> List<Square>? {
+  decreases square.side.units
+
+  claim (result is not none) == is_complete(square, files)
+
+  // Children take over when all four are complete, and only then.
+  claim if result is some(active) {
+    if has_complete_children(square, files) { not active.has(square) } else { active == [square] }
+  }
+
+  // Whatever files a crash left, each position is in exactly one active square, which has a file.
+  claim if result is some(active) {
+    every position: Position {
+      active.count(each => each.holds(position)) == if square.holds(position) { 1 } else { 0 }
+    }
+  }
+
+  claim if result is some(active) {
+    every each in active { files.has(each) and each.side <= square.side }
+  }
+
+  if square.can_split()
+      and active_squares(square.quarter(:sw), files) is some(sw)
+      and active_squares(square.quarter(:se), files) is some(se)
+      and active_squares(square.quarter(:nw), files) is some(nw)
+      and active_squares(square.quarter(:ne), files) is some(ne) {
+    return sw + se + nw + ne
+  }
+
+  if files.has(square) { [square] } else { none }
+}
+
+// Returns a square whose file is needed to complete `square`.
+pub fn missing_square(square: Square, files: Set<Square>) -> Square {
+  if not files.any(file => square.encloses(file)) { return square }
+  corner = Corner.all.first_where(each => active_squares(square.quarter(each), files) is none)
+    else panic("an incomplete square has an incomplete child")
+  missing_square(square.quarter(corner), files)
+}

@@ -1,0 +1,24 @@
+const root = Square { west: 0, south: 0, side: 0.16 }
+
+fn children(square: Square) -> List<Square> { Corner.all.map(corner => square.quarter(corner)) }
+
+test "a parent counts until the last of its four children is complete" {
+  written = children(root).filter(_ => each(false, true))
+  expected: List<Square> = if written.size == 4 { written } else { [root] }
+  expect active_squares(root, Set.of(written + [root])) == expected
+}
+
+test "a child is complete if its own four children are" {
+  leaves = children(root.quarter(:sw)) + children(root)[1..]
+  expect active_squares(root, Set.of(leaves + [root])) == leaves
+  expect active_squares(root, Set.of(leaves[1..] + [root])) == [root]
+}
+
+test "without the parent, a missing child is named" {
+  leaves = children(root.quarter(:sw)) + children(root)[1..]
+  lost = leaves[each(0..7)]
+  files = Set.of(leaves.filter(leaf => leaf != lost))
+  expect active_squares(root, files) is none
+  expect missing_square(root, files) == lost
+  expect missing_square(root, Set()) == root
+}
