@@ -1,0 +1,79 @@
+import ./geometry { Coordinate, Corner, Position, Rectangle }
+import ./layout { Sheet }
+
+const settings = Settings {
+  land: Rectangle { west: 0, south: 0, east: 10, north: 10 },
+  capacity: 1,
+}
+
+const root = settings.root()
+
+fn at(tag: Tag, x: Coordinate, y: Coordinate) -> Seedling {
+  Seedling { tag, position: Position { x, y }, status: :alive }
+}
+
+fn files_of(sheets: [Sheet]) -> Files {
+  Files {
+    listed: sheets.map(sheet => sheet.square),
+    contents: Map.of(sheets, sheet => (sheet.square, formats.sheet_text(sheet).into_bytes())),
+    pending: none,
+  }
+}
+
+fn parent(seedlings: [Seedling]) -> List<Sheet> { [Sheet { square: root, seedlings }] }
+
+fn children(seedlings: [Seedling]) -> List<Sheet> {
+  Corner.all.map(corner => {
+    square = root.quarter(corner)
+    Sheet { square, seedlings: seedlings.filter(one => square.holds(one.position)) }
+  })
+}
+
+const both = [at(1, 1, 1), at(2, 9, 9)]
+
+test "a half-written child doesn't take over, and a half-written parent doesn't hold on" {
+  var files = files_of(parent(both) + children(both))
+  torn = files.listed[each(0..5)]
+  files.contents[torn].truncate(each(0, 30))
+  recovered = recover(settings, files)
+  expect recovered.active == if torn == root { files.listed[1..] } else { files.listed[..1] }
+  expect recovered.incomplete == [torn]
+  expect recovered.register.by_tag.values() == both
+}
+
+test "a pending move counts once, whichever of its squares were written" {
+  moved = at(1, 9, 1)
+  stale: List<Seedling> = each([], [both[0]])
+  arrived: List<Seedling> = each([], [moved])
+  var files = files_of(children(stale + arrived))
+  files.pending = formats.pending_text([moved]).into_bytes()
+  expect recover(settings, files).register.by_tag.values() == [moved]
+}
+
+test "a missing or damaged square isn't taken for empty land" {
+  expect recover(settings, files_of(children(both)[1..])) fails Damage {
+    file: "square-sw.txt",
+    problem: "it's missing",
+  }
+
+  var files = files_of(children(both))
+  files.contents[root.quarter(:ne)].truncate(30)
+  expect recover(settings, files) fails Damage { file: "square-ne.txt", problem: "it's cut short" }
+}
+
+test "files that contradict each other are reported" {
+  expect recover(settings, files_of(children([at(1, 1, 1), at(1, 9, 9)]))) fails Damage {
+    file: "square-ne.txt",
+    problem: "seedling 1 is also at 1.00 1.00",
+  }
+
+  expect recover(settings, files_of(parent(both) + children(both[..1]))) fails Damage {
+    file: "square.txt",
+    problem: "it disagrees with the active squares about seedling 2",
+  }
+
+  expect recover(settings, files_of(parent([at(1, 10.01, 0)]))) fails Damage {
+    file: "square.txt",
+    ..,
+  }
+}
