@@ -1,0 +1,147 @@
+// The register's folder. Runs take turns by locking it, and `commit` is the only way to change a
+// register that exists.
+import file_changes
+import io
+import ./formats { Settings }
+import ./geometry { Rectangle, Square }
+import ./layout { Sheet }
+import ./recovery { Files, Recovered }
+import ./register { Register }
+import ./seedling { Seedling }
+import ./takeover
+
+pub type Problem = no_register | other_settings(Settings) | interrupted(io.Error)
+
+// Creating a register again with the same settings changes nothing. If squares have lost their
+// settings file, it's restored, as long as the settings fit them.
+pub fn create(path: Path, settings: Settings) {
+  io.make_folders(path)
+  folder = io.Folder.open_to_edit(path)
+  _lock = folder.lock()
+  if read_if_present(folder, formats.settings_name) is some(bytes) {
+    existing = formats.parse_settings(bytes)
+    if existing != settings { fail Problem.other_settings(existing) }
+    return folder.sync()
+  }
+
+  root = settings.root()
+  if list_squares(folder, root).is_empty() {
+    folder.save(
+      formats.name_of(root, root),
+      formats.sheet_text(Sheet { square: root, seedlings: [] }),
+    )
+  }
+
+  _ = load(folder, settings, none)
+  folder.sync()
+  folder.save(formats.settings_name, formats.settings_text(settings))
+}
+
+// Reads the register without changing any file, even after a crash. Given an area, it may leave out
+// the seedlings that are elsewhere.
+pub fn read(path: Path, area: Rectangle?) -> Recovered {
+  folder = io.Folder.open_to_read(path)
+  _lock = folder.lock(shared: true)
+  load(folder, read_settings(folder), area)
+}
+
+// Makes a change completely or not at all, along with any that a crash interrupted.
+pub fn change<E>(path: Path, make_change: fn(edit Register) fails E) {
+  folder = io.Folder.open_to_edit(path)
+  _lock = folder.lock()
+  settings = read_settings(folder)
+  found = load(folder, settings, none)
+  var changed = copy found.register
+  make_change(edit changed)
+  _ = file_changes.remove_temps(path)
+  commit(folder, settings.root(), plan(settings, found, changed)) catch e {
+    fail Problem.interrupted(e)
+  }
+}
+
+fn read_if_present(folder: io.Folder, name: Str) -> List<u8>? {
+  folder.read(name) catch io.Error { reason: :missing, .. } { return none }
+}
+
+fn read_settings(folder: io.Folder) -> Settings {
+  bytes = read_if_present(folder, formats.settings_name) else fail Problem.no_register
+  formats.parse_settings(bytes)
+}
+
+fn list_squares(folder: io.Folder, root: Square) -> List<Square> {
+  folder.list_names().filter_map(name => formats.square_named(name, root))
+}
+
+fn load(folder: io.Folder, settings: Settings, area: Rectangle?) -> Recovered {
+  root = settings.root()
+  listed = list_squares(folder, root)
+
+  // If parents and children lie side by side, it takes their contents to tell which count.
+  is_tidy = takeover.active_squares(root, Set.of(listed))?.size == listed.size
+  var contents = Map<Square, List<u8>>()
+  for square in listed {
+    if is_tidy and area is some(wanted) and not square.overlaps(wanted) { continue }
+    contents[square] = folder.read(formats.name_of(square, root))
+  }
+
+  pending = read_if_present(folder, formats.pending_name)
+  recovery.recover(settings, Files { listed, contents, pending })
+}
+
+// What it takes to bring the folder up to date.
+data Plan {
+  pending: List<Seedling>,
+  set_aside: List<Square>,
+  write: List<Sheet>,
+  remove: List<Square>,
+}
+
+fn plan(settings: Settings, found: Recovered, changed: Register) -> Plan {
+  seedlings = changed.by_tag.values()
+  sheets = layout.arrange(settings.root(), seedlings, settings.capacity, found.active)
+  kept = Set.of(sheets.map(sheet => sheet.square))
+  Plan {
+    pending: seedlings.filter(each => {
+      found.pending.has(each.tag) or found.register.by_tag.get(each.tag) != each
+    }),
+    set_aside: found.incomplete,
+    write: sheets.filter(sheet => found.sheets.get(sheet.square) != sheet.seedlings),
+    remove: found.sheets.keys().filter(square => not kept.has(square)),
+  }
+}
+
+// The change happens when the pending file is saved. From then on, old and new square files differ
+// only in the seedlings that it overrides, so any of them that cover the land give the same
+// register. The old ones cover it until the new ones do.
+fn commit(folder: io.Folder, root: Square, plan: Plan) {
+  // A run that was killed may have left names that a power cut would still undo.
+  folder.sync()
+  if not plan.pending.is_empty() {
+    folder.save(formats.pending_name, formats.pending_text(plan.pending))
+  }
+
+  for square in plan.set_aside {
+    name = formats.name_of(square, root)
+    folder.rename(name, "{name}.damaged")
+  }
+
+  write_sheets(folder, root, plan.write)
+  remove_squares(folder, root, plan.remove)
+  folder.remove(formats.pending_name)
+}
+
+fn write_sheets(folder: io.Folder, root: Square, sheets: [Sheet]) {
+  options = file_changes.SaveOptions { mode: 0o666 }
+  file_changes.save_many((edit batch) => {
+    for sheet in sheets {
+      name = formats.name_of(sheet.square, root)
+      batch.stage(folder, name, options, add => add(formats.sheet_text(sheet)))
+    }
+  })
+}
+
+fn remove_squares(folder: io.Folder, root: Square, squares: [Square]) {
+  if squares.is_empty() { return }
+  for square in squares { folder.remove(formats.name_of(square, root), durable: false) }
+  folder.sync()
+}
