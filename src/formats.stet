@@ -49,7 +49,7 @@ pub fn square_named(name: Str, root: Square) -> Square? {
 }
 
 pub fn seedling_line(seedling: Seedling) -> Text {
-  "{seedling.tag} {seedling.position.x} {seedling.position.y} {seedling.status.name}\n"
+  "{seedling.tag} {seedling.position.x} {seedling.position.y} {seedling.status.name}"
 }
 
 pub fn parse_seedling(line: Str) -> Seedling? {
@@ -102,8 +102,8 @@ fn unsealed(file: Str, heading: Str, bytes: [u8]) -> List<Str> {
   lines.lines()
 }
 
-pub fn seedling_lines(seedlings: [Seedling]) -> Text {
-  seedlings.sorted_by(each => each.tag).map(seedling_line).join("")
+fn seedling_lines(seedlings: [Seedling]) -> Text {
+  seedlings.sorted_by(each => each.tag).map(each => "{seedling_line(each)}\n").join("")
 }
 
 fn parse_seedlings(file: Str, heading: Str, bytes: [u8]) -> List<Seedling> {

@@ -3,7 +3,9 @@
 pub type Meters = Decimal(2)
 
 // The range is far beyond any place on Earth, and keeps the arithmetic from overflowing.
-pub type Coordinate = Meters where -1_000_000_000 <= it <= 1_000_000_000
+const max_coordinate: Meters = 1_000_000_000
+
+pub type Coordinate = Meters where -max_coordinate <= it <= max_coordinate
 
 // x grows to the east, and y to the north.
 pub data Position { x: Coordinate, y: Coordinate }
@@ -13,6 +15,13 @@ pub fn Position.text(self) -> Text { "{@x} {@y}" }
 // A rectangle includes all four of its edges.
 pub data Rectangle { west: Coordinate, south: Coordinate, east: Coordinate, north: Coordinate }
   where west <= east, south <= north
+
+pub const everywhere = Rectangle {
+  west: -max_coordinate,
+  south: -max_coordinate,
+  east: max_coordinate,
+  north: max_coordinate,
+}
 
 // Takes either pair of opposite corners, in either order.
 pub fn Rectangle.between(a: Position, b: Position) -> Rectangle {

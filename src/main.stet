@@ -6,7 +6,7 @@ import ./formats { Damage, Settings }
 import ./geometry { Coordinate, Position, Rectangle }
 import ./layout { Capacity }
 import ./register { Refusal }
-import ./seedling { Seedling, Tag }
+import ./seedling { Seedling, Status, Tag, Totals }
 import ./store
 
 // Keeps a register of seedlings in FOLDER, as one text file for each map square. X and Y are
@@ -17,14 +17,29 @@ type Command =
   // start a register for the land between two corners
   | init(x1: Coordinate, y1: Coordinate, x2: Coordinate, y2: Coordinate, Init)
   | plant(tag: Tag, x: Coordinate, y: Coordinate)  // record a new seedling
-  | list                                           // print every seedling
+  | mark(tag: Tag, status: Status)                 // record that a seedling is alive or dead
+  | move(tag: Tag, x: Coordinate, y: Coordinate)   // correct a seedling's position
+  | show(tag: Tag)                                 // print one seedling
+  | list(Search)                                   // print the seedlings, as TAG X Y STATUS
+  | totals(Search)                                 // print how many are alive and dead
 
 data Init {
   capacity: Capacity = 200,  // split a square that has more than N seedlings
 }
 
+data Search {
+  // only the rectangle between two corners, with its edges
+  within: (Coordinate, Coordinate, Coordinate, Coordinate)?,
+}
+
 Options is cli.Cli { folder as "FOLDER", command as "COMMAND" }
 Init is cli.Cli { capacity as "--capacity N" }
+Search is cli.Cli { within as "--within X1 Y1 X2 Y2" }
+
+fn Search.area(self) -> Rectangle {
+  (x1, y1, x2, y2) = @within else return geometry.everywhere
+  Rectangle.between(Position { x: x1, y: y1 }, Position { x: x2, y: y2 })
+}
 
 fn run(folder: Path, command: Command) {
   match command {
@@ -36,8 +51,21 @@ fn run(folder: Path, command: Command) {
       seedling = Seedling { tag, position: Position { x, y }, status: :alive }
       store.change(folder, (edit register) => register.plant(seedling))
     }
-    :list =>
-      io.write_stdout(formats.seedling_lines(store.read(folder, none).register.by_tag.values()))
+    :mark(tag, status) => store.change(folder, (edit register) => register.mark(tag, status))
+    :move(tag, x, y) =>
+      store.change(folder, (edit register) => register.move(tag, Position { x, y }))
+    :show(tag) => print_seedlings([store.read(folder).register.find(tag)])
+    :list(search) => print_seedlings(store.seedlings_within(folder, search.area()))
+    :totals(search) => {
+      area = search.area()
+      Console.print(Totals.within(area, store.seedlings_within(folder, area)).summary())
+    }
+  }
+}
+
+fn print_seedlings(seedlings: [Seedling]) {
+  for seedling in seedlings.sorted_by(each => each.tag) {
+    Console.print(formats.seedling_line(seedling))
   }
 }
 

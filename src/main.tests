@@ -15,7 +15,7 @@ fn expect_error(command: Str, exit_code: Int, message: Str) {
 }
 
 // The first square is 10.24 m wide, so its quarters meet at 5.12 5.12.
-fn with_register(commands: [Str], scene: fn()) {
+fn with_register(commands: [Text], scene: fn()) {
   on_new_machine(() => {
     _ = grove("init 0 0 10 10 --capacity 2")
     for command in commands { _ = grove(command) }
@@ -57,5 +57,28 @@ test "a wrong command line exits with 2" with scenarios {
     command =
       each("plant 1 0.001 0", "plant -1 0 0", "plant 1 1e10 0", "init 0 0 1 1 --capacity 0", "")
     expect run_command("plot {command}").exit_code == 2
+  })
+}
+
+const three: List<Text> = ["plant 1 0 0", "plant 2 5.12 5.12", "plant 3 10 10"]
+
+test "totals count the seedlings in a rectangle and on its edges" with scenarios {
+  with_register(three, () => {
+    _ = grove("mark 2 dead")
+    expect grove("totals") == "3 planted, 2 alive, 1 dead, 66.6% survival\n"
+    expect grove("totals --within 5.12 0 -5 5.12") == "2 planted, 1 alive, 1 dead, 50.0% survival\n"
+    expect grove("totals --within 0.01 0 5.11 10") == "0 planted, 0 alive, 0 dead\n"
+    expect grove("list --within 5.12 5.12 5.12 5.12") == "2 5.12 5.12 dead\n"
+  })
+}
+
+test "a moved seedling keeps its status, and leaves its old square" with scenarios {
+  with_register(three, () => {
+    _ = grove("mark 2 dead")
+    _ = grove("move 2 5.11 5.12")
+    expect grove("show 2") == "2 5.11 5.12 dead\n"
+    expect read_file("plot/square-nw.txt") is some(text) and text.contains("\n2 5.11 5.12 dead\n")
+    expect read_file("plot/square-ne.txt") is some(text) and not text.contains("\n2 ")
+    expect_error(each("move 4 1 1", "mark 4 dead", "show 4"), 1, "there's no seedling 4")
   })
 }

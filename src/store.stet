@@ -32,17 +32,21 @@ pub fn create(path: Path, settings: Settings) {
     )
   }
 
-  _ = load(folder, settings, none)
+  _ = load(folder, settings, geometry.everywhere)
   folder.sync()
   folder.save(formats.settings_name, formats.settings_text(settings))
 }
 
 // Reads the register without changing any file, even after a crash. Given an area, it may leave out
 // the seedlings that are elsewhere.
-pub fn read(path: Path, area: Rectangle?) -> Recovered {
+pub fn read(path: Path, area: Rectangle = geometry.everywhere) -> Recovered {
   folder = io.Folder.open_to_read(path)
   _lock = folder.lock(shared: true)
   load(folder, read_settings(folder), area)
+}
+
+pub fn seedlings_within(path: Path, area: Rectangle) -> List<Seedling> {
+  read(path, area).register.by_tag.values().filter(each => area.holds(each.position))
 }
 
 // Makes a change completely or not at all, along with any that a crash interrupted.
@@ -50,7 +54,7 @@ pub fn change<E>(path: Path, make_change: fn(edit Register) fails E) {
   folder = io.Folder.open_to_edit(path)
   _lock = folder.lock()
   settings = read_settings(folder)
-  found = load(folder, settings, none)
+  found = load(folder, settings, geometry.everywhere)
   var changed = copy found.register
   make_change(edit changed)
   _ = file_changes.remove_temps(path)
@@ -72,7 +76,7 @@ fn list_squares(folder: io.Folder, root: Square) -> List<Square> {
   folder.list_names().filter_map(name => formats.square_named(name, root))
 }
 
-fn load(folder: io.Folder, settings: Settings, area: Rectangle?) -> Recovered {
+fn load(folder: io.Folder, settings: Settings, area: Rectangle) -> Recovered {
   root = settings.root()
   listed = list_squares(folder, root)
 
@@ -80,7 +84,7 @@ fn load(folder: io.Folder, settings: Settings, area: Rectangle?) -> Recovered {
   is_tidy = takeover.active_squares(root, Set.of(listed))?.size == listed.size
   var contents = Map<Square, List<u8>>()
   for square in listed {
-    if is_tidy and area is some(wanted) and not square.overlaps(wanted) { continue }
+    if is_tidy and not square.overlaps(area) { continue }
     contents[square] = folder.read(formats.name_of(square, root))
   }
 
