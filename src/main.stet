@@ -17,11 +17,12 @@ type Command =
   // start a register for the land between two corners
   | init(x1: Coordinate, y1: Coordinate, x2: Coordinate, y2: Coordinate, Init)
   | plant(tag: Tag, x: Coordinate, y: Coordinate)  // record a new seedling
-  | mark(tag: Tag, status: Status)                 // record that a seedling is alive or dead
-  | move(tag: Tag, x: Coordinate, y: Coordinate)   // correct a seedling's position
-  | show(tag: Tag)                                 // print one seedling
-  | list(Search)                                   // print the seedlings, as TAG X Y STATUS
-  | totals(Search)                                 // print how many are alive and dead
+  | mark(tag: Tag, status: Status)  // record that a seedling is alive or dead
+  | move(tag: Tag, x: Coordinate, y: Coordinate)  // correct a seedling's position
+  | import  // plant or mark many, from lines of TAG X Y STATUS on standard input
+  | show(tag: Tag)  // print one seedling
+  | list(Search)  // print the seedlings, as TAG X Y STATUS
+  | totals(Search)  // print how many are alive and dead
 
 data Init {
   capacity: Capacity = 200,  // split a square that has more than N seedlings
@@ -54,6 +55,7 @@ fn run(folder: Path, command: Command) {
     :mark(tag, status) => store.change(folder, (edit register) => register.mark(tag, status))
     :move(tag, x, y) =>
       store.change(folder, (edit register) => register.move(tag, Position { x, y }))
+    :import => import_seedlings(folder)
     :show(tag) => print_seedlings([store.read(folder).register.find(tag)])
     :list(search) => print_seedlings(store.seedlings_within(folder, search.area()))
     :totals(search) => {
@@ -61,6 +63,26 @@ fn run(folder: Path, command: Command) {
       Console.print(Totals.within(area, store.seedlings_within(folder, area)).summary())
     }
   }
+}
+
+data BadLine { number: Int }
+
+// The input is read before the register is locked, so that a slow source keeps nobody waiting.
+fn import_seedlings(folder: Path) {
+  var seedlings = List<Seedling>(), number = 0
+  io.each_stdin_line(bytes => {
+    number += 1
+    line = bytes.utf8() else fail BadLine { number }
+    if line.is_blank() { return }
+    seedlings.push(formats.parse_seedling(line) else fail BadLine { number })
+  })
+
+  store.change(folder, (edit register) => {
+    for seedling in seedlings {
+      register.plant(seedling)
+      register.mark(seedling.tag, seedling.status)
+    }
+  })
 }
 
 fn print_seedlings(seedlings: [Seedling]) {
@@ -98,6 +120,7 @@ fn main() -> u8 {
   run(options.folder.path(), options.command) catch e {
     return match e {
       Refusal(refusal) => report(:refused, refusal.message())
+      BadLine(line) => report(:refused, "line {line.number} should be like `17 12.50 40.00 alive`")
       store.Problem(problem) => report_problem(problem)
       Damage(damage) => report(:damaged, "{damage.file}: {damage.problem}")
       io.Error(failure) => report(:disk_failed, failure.unquoted())

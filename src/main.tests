@@ -4,8 +4,8 @@ import server/scenarios { CommandResult, read_file, run_command }
 fn on_new_machine(scene: fn()) { scenarios.run(main, autostart: false, scene) }
 
 // Runs a command that has to succeed, and returns what it prints.
-fn grove(command: Str) -> Text {
-  outcome = run_command("plot {command}")
+fn grove(command: Str, input: Str = "") -> Text {
+  outcome = run_command("plot {command}", input: input)
   expect outcome.stderr == "" and outcome.exit_code == 0
   outcome.stdout
 }
@@ -80,5 +80,25 @@ test "a moved seedling keeps its status, and leaves its old square" with scenari
     expect read_file("plot/square-nw.txt") is some(text) and text.contains("\n2 5.11 5.12 dead\n")
     expect read_file("plot/square-ne.txt") is some(text) and not text.contains("\n2 ")
     expect_error(each("move 4 1 1", "mark 4 dead", "show 4"), 1, "there's no seedling 4")
+  })
+}
+
+test "an import plants new seedlings and marks known ones" with scenarios {
+  with_register(["plant 1 1 1"], () => {
+    _ = grove("import", "2\t9 9 dead\r\n\n1 1 1 dead\n3 0.5 10 alive")
+    expect grove("list") == "1 1.00 1.00 dead\n2 9.00 9.00 dead\n3 0.50 10.00 alive\n"
+  })
+}
+
+test "one bad line refuses the whole import" with scenarios {
+  with_register([], () => {
+    (line, message) = each(
+      ("2 1 1", "line 3 should be like `17 12.50 40.00 alive`"),
+      ("1 2 2 alive", "seedling 1 is already planted at 1.00 1.00"),
+      ("2 11 1 alive", "11.00 1.00 is outside the land, which is 0.00 0.00 10.00 10.00"),
+    )
+    expect run_command("plot import", input: "1 1 1 alive\n\n{line}\n")
+      == CommandResult { exit_code: 1, stderr: "grove: {message}\n" }
+    expect grove("list") == ""
   })
 }
