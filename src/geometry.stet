@@ -92,6 +92,14 @@ pub fn Square.quarter(self, corner: Corner) -> Square {
   }
 }
 
+pub fn Square.quarter_holding(self, position: Position) -> Square {
+  require @can_split() and @holds(position)
+
+  corner = Corner.all.first_where(each => @quarter(each).holds(position))
+    else panic("the quarters leave no gap")
+  @quarter(corner)
+}
+
 // Each position of a square is in exactly one of its quarters, and no other position is in any.
 pub proof fn quarters_share_out(square: Square, position: Position) {
   require square.can_split()

@@ -5,6 +5,7 @@ import system
 import ./formats { Damage, Settings }
 import ./geometry { Coordinate, Position, Rectangle }
 import ./layout { Capacity }
+import ./recovery { Recovered }
 import ./register { Refusal }
 import ./seedling { Seedling, Status, Tag, Totals }
 import ./store
@@ -23,6 +24,8 @@ type Command =
   | show(tag: Tag)  // print one seedling
   | list(Search)  // print the seedlings, as TAG X Y STATUS
   | totals(Search)  // print how many are alive and dead
+  | squares  // print the active squares, as FILE WEST SOUTH SIDE SEEDLINGS
+  | recover  // tidy up after a crash, as the next change would
 
 data Init {
   capacity: Capacity = 200,  // split a square that has more than N seedlings
@@ -62,6 +65,8 @@ fn run(folder: Path, command: Command) {
       area = search.area()
       Console.print(Totals.within(area, store.seedlings_within(folder, area)).summary())
     }
+    :squares => print_squares(store.read(folder))
+    :recover => store.change(folder, (edit _) => {})
   }
 }
 
@@ -88,6 +93,13 @@ fn import_seedlings(folder: Path) {
 fn print_seedlings(seedlings: [Seedling]) {
   for seedling in seedlings.sorted_by(each => each.tag) {
     Console.print(formats.seedling_line(seedling))
+  }
+}
+
+fn print_squares(found: Recovered) {
+  for square, count in found.census() {
+    name = formats.name_of(square, found.root)
+    Console.print("{name} {square.west} {square.south} {square.side} {count}")
   }
 }
 

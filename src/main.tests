@@ -1,5 +1,5 @@
 // These tests run the real main on a simulated machine.
-import server/scenarios { CommandResult, read_file, run_command }
+import server/scenarios { CommandResult, read_file, remove_file, run_command, write_file }
 
 fn on_new_machine(scene: fn()) { scenarios.run(main, autostart: false, scene) }
 
@@ -100,5 +100,95 @@ test "one bad line refuses the whole import" with scenarios {
     expect run_command("plot import", input: "1 1 1 alive\n\n{line}\n")
       == CommandResult { exit_code: 1, stderr: "grove: {message}\n" }
     expect grove("list") == ""
+  })
+}
+
+const four_squares = """
+  square-sw.txt 0.00 0.00 5.12 1
+  square-se.txt 5.12 0.00 5.12 0
+  square-nw.txt 0.00 5.12 5.12 0
+  square-ne.txt 5.12 5.12 5.12 2
+
+  """
+const one_square = "square.txt 0.00 0.00 10.24 3\n"
+
+fn contents(name: Str) -> Text { read_file("plot/{name}") else panic("{name} is missing") }
+
+// Puts the parent of `three` back beside its four children.
+fn restore_parent(status_of_first: Status = :alive) {
+  lines = ["1 0 0 {status_of_first.name}", "2 5.12 5.12 alive", "3 10 10 alive"]
+  square = geometry.Square { west: 0, south: 0, side: 10.24 }
+  seedlings = lines.filter_map(line => formats.parse_seedling(line))
+  write_file("plot/square.txt", formats.sheet_text(layout.Sheet { square, seedlings }))
+}
+
+test "squares rejoin when their seedlings turn out to share one position" with scenarios {
+  with_register(three, () => {
+    expect grove("squares") == four_squares
+    _ = grove("move 1 10 10")
+    _ = grove("move 2 10 10")
+    expect grove("squares") == one_square
+    expect read_file("plot/square-ne.txt") is none
+  })
+}
+
+test "four complete children take over from a parent that's still there" with scenarios {
+  with_register(three, () => {
+    restore_parent()
+    expect grove("squares") == four_squares
+    expect read_file("plot/square.txt") is not none
+    _ = grove("recover")
+    expect read_file("plot/square.txt") is none
+  })
+}
+
+test "three children don't take over, and recovery finishes the split" with scenarios {
+  with_register(three, () => {
+    restore_parent()
+    remove_file("plot/square-{each("sw", "se", "nw", "ne")}.txt")
+    expect grove("squares") == one_square
+    expect grove("totals --within 0 0 6 6") == "2 planted, 2 alive, 0 dead, 100.0% survival\n"
+    _ = grove("recover")
+    expect grove("squares") == four_squares
+  })
+}
+
+test "a half-written child is reported and set aside" with scenarios {
+  with_register(three, () => {
+    restore_parent()
+    write_file("plot/square-ne.txt", "square 5.12 5.12 5.12\n2 5.1")
+    stderr = "grove: square-ne.txt is incomplete, so it doesn't count\n"
+    expect run_command("plot squares") == CommandResult { stdout: one_square, stderr }
+    expect run_command("plot recover") == CommandResult { stderr }
+    expect grove("squares") == four_squares
+    expect contents("square-ne.txt.damaged").ends_with("2 5.1")
+  })
+}
+
+test "a parent that disagrees with its children isn't removed" with scenarios {
+  with_register(three, () => {
+    restore_parent(:dead)
+    command = each("recover", "totals --within 9 9 10 10")
+    expect_error(command, 4, "square.txt: it disagrees with the active squares about seedling 1")
+    expect read_file("plot/square.txt") is not none
+  })
+}
+
+test "a damaged square stops every change, but not totals elsewhere" with scenarios {
+  with_register(three, () => {
+    write_file("plot/square-sw.txt", "")
+    expect_error(each("plant 4 9 1", "recover", "totals"), 4, "square-sw.txt: it's cut short")
+    expect grove("totals --within 5.12 0 10 10") == "2 planted, 2 alive, 0 dead, 100.0% survival\n"
+    expect contents("square-sw.txt") == ""
+  })
+}
+
+test "init restores lost settings, and doesn't write over the squares" with scenarios {
+  with_register(["plant 1 1 1"], () => {
+    remove_file("plot/register.txt")
+    expect_error("list", 1, "there's no register in that folder; start one with init")
+    expect_error("init 1 1 5 5", 4, "square.txt: it should begin with `square 1.00 1.00 5.12`")
+    _ = grove("init 0 0 10 10")
+    expect grove("list") == "1 1.00 1.00 alive\n"
   })
 }

@@ -11,6 +11,7 @@ pub data Files { listed: List<Square>, contents: Map<Square, List<u8>>, pending:
 
 pub data Recovered {
   register: Register,
+  root: Square,
   active: List<Square>,
 
   // What each complete file holds, whether or not its square is active.
@@ -42,14 +43,15 @@ pub fn recover(settings: Settings, files: Files) -> Recovered {
 
   var recovered = Recovered {
     register: Register.new(settings.land),
+    root,
     active,
     sheets,
     incomplete,
     pending: Map.of(pending, each => (each.tag, each)),
   }
 
-  recovered.gather_seedlings(pending, root)
-  recovered.check_leftovers(root)
+  recovered.gather_seedlings(pending)
+  recovered.check_leftovers()
   recovered
 }
 
@@ -62,11 +64,11 @@ fn gap(root: Square, complete: Set<Square>, files: Files) -> Damage {
   panic("a complete file leaves no gap")
 }
 
-fn Recovered.gather_seedlings(edit self, pending: [Seedling], root: Square) {
+fn Recovered.gather_seedlings(edit self, pending: [Seedling]) {
   for seedling in pending { add_once(edit @register, seedling, formats.pending_name) }
   for square in @active {
     seedlings = @sheets.get(square) else continue
-    file = formats.name_of(square, root)
+    file = formats.name_of(square, @root)
     for seedling in seedlings {
       if not @pending.has(seedling.tag) { add_once(edit @register, seedling, file) }
     }
@@ -83,13 +85,13 @@ fn add_once(edit register: Register, seedling: Seedling, file: Str) {
 
 // The file of a square that isn't active is going to be removed, so it mustn't say anything that
 // the active ones don't. A crash can't cause that, but a file that's restored from a backup can.
-fn Recovered.check_leftovers(self, root: Square) {
+fn Recovered.check_leftovers(self) {
   active = Set.of(@active)
   for square, seedlings in @sheets {
     if active.has(square) { continue }
     disputed = seedlings.first_where(each => not @accounts_for(each)) else continue
     fail Damage {
-      file: formats.name_of(square, root),
+      file: formats.name_of(square, @root),
       problem: "it disagrees with the active squares about seedling {disputed.tag}",
     }
   }
@@ -97,4 +99,17 @@ fn Recovered.check_leftovers(self, root: Square) {
 
 fn Recovered.accounts_for(self, seedling: Seedling) -> Bool {
   @pending.has(seedling.tag) or @register.by_tag.get(seedling.tag) == seedling
+}
+
+// Returns how many seedlings stand in each active square.
+pub fn Recovered.census(self) -> Map<Square, Int> {
+  var counts = Map.of(@active, square => (square, 0))
+  for _, seedling in @register.by_tag {
+    var square = @root
+    while not counts.has(square) { square = square.quarter_holding(seedling.position) }
+
+    counts.increment(square)
+  }
+
+  counts
 }

@@ -4,7 +4,7 @@ import file_changes
 import io
 import ./formats { Settings }
 import ./geometry { Rectangle, Square }
-import ./layout { Sheet }
+import ./layout { Capacity, Sheet }
 import ./recovery { Files, Recovered }
 import ./register { Register }
 import ./seedling { Seedling }
@@ -58,7 +58,7 @@ pub fn change<E>(path: Path, make_change: fn(edit Register) fails E) {
   var changed = copy found.register
   make_change(edit changed)
   _ = file_changes.remove_temps(path)
-  commit(folder, settings.root(), plan(settings, found, changed)) catch e {
+  commit(folder, found.root, plan(settings.capacity, found, changed)) catch e {
     fail Problem.interrupted(e)
   }
 }
@@ -89,7 +89,12 @@ fn load(folder: io.Folder, settings: Settings, area: Rectangle) -> Recovered {
   }
 
   pending = read_if_present(folder, formats.pending_name)
-  recovery.recover(settings, Files { listed, contents, pending })
+  found = recovery.recover(settings, Files { listed, contents, pending })
+  for square in found.incomplete {
+    io.print_error("grove: {formats.name_of(square, root)} is incomplete, so it doesn't count")
+  }
+
+  found
 }
 
 // What it takes to bring the folder up to date.
@@ -100,9 +105,9 @@ data Plan {
   remove: List<Square>,
 }
 
-fn plan(settings: Settings, found: Recovered, changed: Register) -> Plan {
+fn plan(capacity: Capacity, found: Recovered, changed: Register) -> Plan {
   seedlings = changed.by_tag.values()
-  sheets = layout.arrange(settings.root(), seedlings, settings.capacity, found.active)
+  sheets = layout.arrange(found.root, seedlings, capacity, found.active)
   kept = Set.of(sheets.map(sheet => sheet.square))
   Plan {
     pending: seedlings.filter(each => {
