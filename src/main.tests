@@ -1,5 +1,8 @@
 // These tests run the real main on a simulated machine.
-import server/scenarios { CommandResult, read_file, remove_file, run_command, write_file }
+import server/scenarios {
+  CommandResult, check_all_or_nothing, check_concurrent, power_loss, read_file, remove_file,
+  run_command, write_file,
+}
 
 fn on_new_machine(scene: fn()) { scenarios.run(main, autostart: false, scene) }
 
@@ -191,4 +194,105 @@ test "init restores lost settings, and doesn't write over the squares" with scen
     _ = grove("init 0 0 10 10")
     expect grove("list") == "1 1.00 1.00 alive\n"
   })
+}
+
+// Each of these tries a kill, a power cut and a failing disk at the command's file operations.
+fn check_crashes(setup: [Text], command: Str, input: Str = "") {
+  with_register(setup, () => {
+    check_all_or_nothing("plot {command}", input: input, reads: [
+      "plot list",
+      "plot totals --within 0 0 5 5",
+    ])
+  })
+}
+
+test "a split survives any crash" with scenarios {
+  set_time_limit(120s)
+  check_crashes(three[..2], three[2])
+}
+
+test "a split by two levels survives any crash" with scenarios {
+  set_time_limit(120s)
+  check_crashes(["plant 1 1 1"], "import", "1 1 1 dead\n2 3 1 alive\n3 3 3 alive\n")
+}
+
+test "a move to another square survives any crash" with scenarios {
+  set_time_limit(120s)
+  check_crashes(three, "move 2 1 1")
+}
+
+test "a rejoin survives any crash" with scenarios {
+  set_time_limit(120s)
+  check_crashes(three + ["move 1 10 10"], "move 2 10 10")
+}
+
+test "a move that rejoins one square and splits another survives any crash" with scenarios {
+  set_time_limit(120s)
+  check_crashes(
+    ["plant 1 1 1", "plant 2 1 1", "plant 3 3 3", "plant 4 6 6", "plant 5 9 9"],
+    "move 3 6 9",
+  )
+}
+
+test "starting a register survives any crash" with scenarios {
+  on_new_machine(() => {
+    simulate(() => { _ = run_command("plot init 0 0 10 10") })
+    _ = grove("init 0 0 10 10")
+    power_loss()
+    expect grove("squares") == "square.txt 0.00 0.00 10.24 0\n"
+  })
+}
+
+test "another change after a crash keeps all or none of the interrupted one" with scenarios {
+  with_register(three[..2], () => {
+    var is_acknowledged = false
+    simulate(() => {
+      is_acknowledged = run_command("plot import", input: "3 1 9 alive\n4 9 1 alive").exit_code == 0
+    })
+
+    seen = grove("list")
+    _ = grove("move 1 9 9")
+    power_loss()
+    older = "1 9.00 9.00 alive\n2 5.12 5.12 alive\n"
+    imported = if is_acknowledged or seen.contains("3 1.00") {
+      "3 1.00 9.00 alive\n4 9.00 1.00 alive\n"
+    } else {
+      ""
+    }
+
+    expect grove("list") == older + imported
+  })
+}
+
+test "a register on a failing disk can still be read" with scenarios {
+  with_register([], () => {
+    seedling = formats.parse_seedling("1 1 1 alive") else panic("that's a seedling")
+    write_file("plot/pending.txt", formats.pending_text([seedling]))
+    scenarios.set_disk_fault(:error)
+    expect run_command("plot recover").exit_code == 3
+    listing = run_command("plot list")
+    expect listing.exit_code == 0 and listing.stdout == "1 1.00 1.00 alive\n"
+    expect listing.stderr.ends_with("a power cut may still undo the latest change\n")
+  })
+}
+
+table Concurrent | command: Str {
+  split          | "plant 3 10 10"
+  same_tag       | "plant 3 1 9"
+  move           | "move 1 9 1"
+  mark           | "mark 1 dead"
+  recover        | "recover"
+  totals         | "totals"
+}
+
+test "two commands at once act as if one ran after the other" (
+  first: Concurrent,
+  second: Concurrent,
+) with scenarios {
+  set_time_limit(120s)
+  with_register(three[..2], () => check_concurrent("plot {first.command}", "plot {second.command}"))
+}
+
+test "two people can't start different registers in one folder" with scenarios {
+  on_new_machine(() => check_concurrent("plot init 0 0 10 10", "plot init 1 1 5 5"))
 }

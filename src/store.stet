@@ -42,7 +42,17 @@ pub fn create(path: Path, settings: Settings) {
 pub fn read(path: Path, area: Rectangle = geometry.everywhere) -> Recovered {
   folder = io.Folder.open_to_read(path)
   _lock = folder.lock(shared: true)
-  load(folder, read_settings(folder), area)
+  found = load(folder, read_settings(folder), area)
+
+  // Someone who sees an interrupted change won't repeat it, so a power cut mustn't undo it now. On
+  // a failing disk, it's better to warn than to keep them from reading the register.
+  if not found.pending.is_empty() {
+    folder.sync() catch e {
+      io.print_error("grove: {e.unquoted()}; a power cut may still undo the latest change")
+    }
+  }
+
+  found
 }
 
 pub fn seedlings_within(path: Path, area: Rectangle) -> List<Seedling> {
