@@ -296,3 +296,95 @@ test "two commands at once act as if one ran after the other" (
 test "two people can't start different registers in one folder" with scenarios {
   on_new_machine(() => check_concurrent("plot init 0 0 10 10", "plot init 1 1 5 5"))
 }
+
+// The model's land is 8 cm wide, so that seedlings often share a position or stand on a boundary.
+// It ends at 7 cm, and 8 is off it.
+type Centimeters = Int where 0 <= it <= 8
+type FewTags = Int where 0 <= it < 8
+data Spot { x: Centimeters, y: Centimeters }
+data Tree { spot: Spot, is_alive: Bool }
+type Action = plant(FewTags, Spot) | move(FewTags, Spot) | mark(FewTags, is_alive: Bool)
+
+fn Spot.text(self) -> Text { "0.0{@x} 0.0{@y}" }
+fn Spot.is_on_land(self) -> Bool { @x < 8 and @y < 8 }
+
+fn status_word(is_alive: Bool) -> Str {
+  if is_alive { "alive" } else { "dead" }
+}
+
+// Takes the action in the model, and returns its command and whether that should succeed.
+fn act(edit trees: Map<Int, Tree>, action: Action) -> (Text, Bool) {
+  match action {
+    :plant(tag, spot) => {
+      if spot.is_on_land() and not trees.has(tag) { trees[tag] = Tree { spot, is_alive: true } }
+      ("plant {tag} {spot.text()}", trees.get(tag)?.spot == spot)
+    }
+    :move(tag, spot) => {
+      is_allowed = trees.has(tag) and spot.is_on_land()
+      if is_allowed { trees[tag].spot = spot }
+      ("move {tag} {spot.text()}", is_allowed)
+    }
+    :mark(tag, is_alive) => {
+      if trees.has(tag) { trees[tag].is_alive = is_alive }
+      ("mark {tag} {status_word(is_alive)}", trees.has(tag))
+    }
+  }
+}
+
+fn model_lines(trees: Map<Int, Tree>, is_wanted: fn(Spot) -> Bool) -> Text {
+  var lines = ""
+  for tag in trees.keys().sorted() {
+    tree = trees[tag]
+    if is_wanted(tree.spot) {
+      lines.add("{tag} {tree.spot.text()} {status_word(tree.is_alive)}\n")
+    }
+  }
+
+  lines
+}
+
+// Checks that the active squares add up to the land, and that each one's file has just its trees.
+fn check_files(trees: Map<Int, Tree>) {
+  var area = 0
+  for line in grove("squares").lines() {
+    [name, ..] = line.words().list() else panic("a line names a file")
+    numbers = line.words().list()[1..].filter_map(word => word.replace(".", "").to_int())
+    [west, south, side, count] = numbers else panic("a square has four numbers")
+    expected =
+      model_lines(trees, spot => west <= spot.x < west + side and south <= spot.y < south + side)
+    saved = contents(name)
+    expect saved.lines()[1..saved.lines().size - 1] == expected.lines()
+    expect count == expected.lines().size
+    area += side * side
+  }
+
+  expect area == 64
+}
+
+test "the commands agree with a plain map" (
+  first: [Spot; 4],
+  actions: List<Action>,
+  a: Spot,
+  b: Spot,
+) with scenarios {
+  set_time_limit(120s)
+  on_new_machine(() => {
+    _ = grove("init 0 0 0.07 0.07 --capacity 2")
+    var trees = Map<Int, Tree>(), steps = List<Action>()
+    for tag, spot in first { steps.push(:plant(tag, spot)) }
+    for action in steps + actions {
+      (command, is_allowed) = act(edit trees, action)
+      expect run_command("plot {command}").exit_code == if is_allowed { 0 } else { 1 }
+      check_files(trees)
+    }
+
+    inside = model_lines(trees, spot => {
+      min(a.x, b.x) <= spot.x <= max(a.x, b.x) and min(a.y, b.y) <= spot.y <= max(a.y, b.y)
+    })
+
+    expect grove("list --within {a.text()} {b.text()}") == inside
+    (alive, dead) = (inside.count("alive"), inside.count("dead"))
+    expect grove("totals --within {a.text()} {b.text()}")
+      .starts_with("{alive + dead} planted, {alive} alive, {dead} dead")
+  })
+}
