@@ -1,5 +1,6 @@
 // The command line, what each command prints, and the exit codes.
 import cli
+import file_changes
 import io
 import system
 import ./formats { Damage, Settings }
@@ -9,6 +10,17 @@ import ./recovery { Recovered }
 import ./register { Refusal }
 import ./seedling { Seedling, Status, Tag, Totals }
 import ./store
+
+// Nothing writes, renames or removes a register's files in any other way.
+claim never uses files except [
+  files.read,
+  io.Folder.open_to_edit,
+  io.Folder.lock,
+  io.Folder.sync,
+  file_changes.remove_temps,
+  store.create,
+  store.commit,
+]
 
 // Keeps a register of seedlings in FOLDER, as one text file for each map square. X and Y are
 // meters east and north.

@@ -40,6 +40,8 @@ pub fn create(path: Path, settings: Settings) {
 // Reads the register without changing any file, even after a crash. Given an area, it may leave out
 // the seedlings that are elsewhere.
 pub fn read(path: Path, area: Rectangle = geometry.everywhere) -> Recovered {
+  claim never uses files except [files.read, io.Folder.lock, io.Folder.sync]
+
   folder = io.Folder.open_to_read(path)
   _lock = folder.lock(shared: true)
   found = load(folder, read_settings(folder), area)
@@ -116,8 +118,17 @@ data Plan {
 }
 
 fn plan(capacity: Capacity, found: Recovered, changed: Register) -> Plan {
+  // Every new or changed seedling is recorded as pending, and so is each that still was.
+  claim every tag, seedling in changed.by_tag {
+    result.pending.has(seedling)
+      or (found.register.by_tag.get(tag) == seedling and not found.pending.has(tag))
+  }
+
+  // No file is written only to be removed.
+  claim every sheet in result.write { not result.remove.has(sheet.square) }
+
   seedlings = changed.by_tag.values()
-  sheets = layout.arrange(found.root, seedlings, capacity, found.active)
+  sheets = layout.arrange(Square.around(changed.land), seedlings, capacity, found.active)
   kept = Set.of(sheets.map(sheet => sheet.square))
   Plan {
     pending: seedlings.filter(each => {
@@ -133,6 +144,19 @@ fn plan(capacity: Capacity, found: Recovered, changed: Register) -> Plan {
 // only in the seedlings that it overrides, so any of them that cover the land give the same
 // register. The old ones cover it until the new ones do.
 fn commit(folder: io.Folder, root: Square, plan: Plan) {
+  // No square is written until the change is safely recorded.
+  claim before write_sheets(_, _, _) {
+    io.Folder.sync returned _ and (plan.pending.is_empty() or io.Folder.save returned _)
+  }
+
+  // No file is removed until all of the new squares are on the disk.
+  claim before io.Folder.remove(_, _, _) {
+    write_sheets(sheets: plan.write) returned _ and file_changes.save_many returned _
+  }
+
+  // The record of the change is the last to go.
+  claim before remove_pending(_) { remove_squares(squares: plan.remove) returned _ }
+
   // A run that was killed may have left names that a power cut would still undo.
   folder.sync()
   if not plan.pending.is_empty() {
@@ -146,7 +170,7 @@ fn commit(folder: io.Folder, root: Square, plan: Plan) {
 
   write_sheets(folder, root, plan.write)
   remove_squares(folder, root, plan.remove)
-  folder.remove(formats.pending_name)
+  remove_pending(folder)
 }
 
 fn write_sheets(folder: io.Folder, root: Square, sheets: [Sheet]) {
@@ -164,3 +188,5 @@ fn remove_squares(folder: io.Folder, root: Square, squares: [Square]) {
   for square in squares { folder.remove(formats.name_of(square, root), durable: false) }
   folder.sync()
 }
+
+fn remove_pending(folder: io.Folder) { folder.remove(formats.pending_name) }
