@@ -9,3 +9,19 @@ set -eu
 test "$(LC_ALL=C ls -A plot | xargs)" = \
   "register.txt square-ne.txt square-nw.txt square-se.txt square-sw.txt"
 test "$("$PROGRAM" plot list | wc -l)" = 3
+
+# Twenty people plant at once, and so split squares under each other.
+for tag in $(seq 10 29); do "$PROGRAM" plot plant "$tag" "0.$tag" 2 & done
+wait
+test "$("$PROGRAM" plot totals)" = "23 planted, 23 alive, 0 dead, 100.0% survival"
+
+# Runs are killed partway through moves that split and rejoin a long chain of squares.
+"$PROGRAM" chain init 0 0 1000 1000 --capacity 1
+"$PROGRAM" chain plant 1 0 0
+"$PROGRAM" chain plant 2 0 0
+for round in $(seq 1 60); do
+  timeout -s KILL "0.0$(printf %02d "$round")" "$PROGRAM" chain move 2 "0.0$((round % 2))" 0 || true
+  test "$("$PROGRAM" chain totals)" = "2 planted, 2 alive, 0 dead, 100.0% survival"
+done 2> killed
+"$PROGRAM" chain move 2 0 0
+test "$(LC_ALL=C ls -A chain | xargs)" = "register.txt square.txt"
