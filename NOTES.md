@@ -20,3 +20,24 @@
 5. Splitting and rejoining never change a total.
 6. Moving or marking a seedling changes nothing else, even if two people work at once.
 7. A damaged or missing file is reported. It's never taken for empty land or written over.
+
+## Other rules
+- A position has at most two decimal places, and is within a billion meters of 0. It's never rounded.
+- The land includes its edges. A seedling can't be planted or moved outside it.
+- No command removes a seedling, or changes the land or the capacity.
+- A square includes its west and south edges, so a seedling on a boundary belongs to the square
+  that's east or north of it.
+- The first square starts at the land's southwest corner, and its side is the smallest power of two
+  in centimeters that exceeds the land's. No square is smaller than a centimeter.
+- Seedlings that all share one position stay in one file, however many they are, and squares rejoin
+  if that's all that they hold.
+- Planting a tag again at the same position changes nothing. At another position, it's refused.
+- An import records each line's status, even for a known seedling, and the last line for a tag wins.
+  It never moves a seedling. One bad line refuses all of it, and blank lines are skipped.
+- Survival is rounded down to a tenth of a percent, and isn't shown for an empty rectangle.
+- A command waits for any other that's changing the register.
+- A damaged square stops every change. A search of a rectangle that doesn't touch it still works.
+- An incomplete file whose land is covered by its parent or its children gets a warning, and the next
+  change renames it to NAME.damaged.
+- `init` can be repeated with the same settings, and restores a lost register.txt.
+- Other files in the folder are ignored.
