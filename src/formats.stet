@@ -136,6 +136,11 @@ pub fn parse_sheet(file: Str, square: Square, bytes: [u8]) -> List<Seedling> {
   seedlings
 }
 
+// Whether a square's file has just its heading and its checksum.
+pub fn is_empty_sheet(bytes: [u8]) -> Bool {
+  is_complete(bytes) and bytes.count(byte => byte == '\n') == 2
+}
+
 pub fn pending_text(seedlings: [Seedling]) -> Text {
   sealed(pending_heading, seedling_lines(seedlings))
 }

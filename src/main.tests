@@ -243,6 +243,15 @@ test "starting a register survives any crash" with scenarios {
   })
 }
 
+test "a register that was never finished doesn't keep one for other land from starting"
+    with scenarios {
+  with_register([], () => {
+    remove_file("plot/register.txt")
+    _ = grove("init 1 1 5 5")
+    expect grove("squares") == "square.txt 1.00 1.00 5.12 0\n"
+  })
+}
+
 test "another change after a crash keeps all or none of the interrupted one" with scenarios {
   with_register(three[..2], () => {
     var is_acknowledged = false

@@ -25,7 +25,7 @@ pub fn create(path: Path, settings: Settings) {
   }
 
   root = settings.root()
-  if list_squares(folder, root).is_empty() {
+  if is_unused(folder, root) {
     folder.save(
       formats.name_of(root, root),
       formats.sheet_text(Sheet { square: root, seedlings: [] }),
@@ -35,6 +35,13 @@ pub fn create(path: Path, settings: Settings) {
   _ = load(folder, settings, geometry.everywhere)
   folder.sync()
   folder.save(formats.settings_name, formats.settings_text(settings))
+}
+
+// An interrupted `create` may have left an empty first square, perhaps for other land.
+fn is_unused(folder: io.Folder, root: Square) -> Bool {
+  list_squares(folder, root).all(square => {
+    square == root and formats.is_empty_sheet(folder.read(formats.name_of(root, root)))
+  })
 }
 
 // Reads the register without changing any file, even after a crash. Given an area, it may leave out
