@@ -41,10 +41,10 @@ removes pending.txt. So a crash may leave parents beside their children. The chi
 four are complete, and otherwise the parent does. pending.txt overrides both. Every command reads
 the folder that way, and the next change tidies it, as does `grove FOLDER recover`.
 
-If a file is reported as damaged, correct its lines in an editor, and end it with the line that the
-message about its checksum gives. If a parent and its children disagree, as they may after part of a
-backup is restored, move the older files out of the folder. To restore a backup, replace the whole
-folder.
+If a file is reported as damaged, correct its lines in an editor, and make `end 0` the last one. The
+next command's message then gives the right last line. If a parent and its children disagree, as
+they may after part of a backup is restored, move the older files out of the folder. To restore a
+backup, replace the whole folder.
 
 ## What's proved
 
