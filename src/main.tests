@@ -168,6 +168,19 @@ test "a half-written child is reported and set aside" with scenarios {
   })
 }
 
+test "a file that's set aside doesn't replace an earlier one" with scenarios {
+  with_register([], () => {
+    for text in ["first", "second", "third"] {
+      write_file("plot/square-ne.txt", text)
+      expect run_command("plot recover").exit_code == 0
+    }
+
+    expect contents("square-ne.txt.damaged") == "first"
+    expect contents("square-ne.txt.damaged-2") == "second"
+    expect contents("square-ne.txt.damaged-3") == "third"
+  })
+}
+
 test "a parent that disagrees with its children isn't removed" with scenarios {
   with_register(three, () => {
     restore_parent(:dead)

@@ -170,14 +170,21 @@ fn commit(folder: io.Folder, root: Square, plan: Plan) {
     folder.save(formats.pending_name, formats.pending_text(plan.pending))
   }
 
-  for square in plan.set_aside {
-    name = formats.name_of(square, root)
-    folder.rename(name, "{name}.damaged")
-  }
-
+  for square in plan.set_aside { set_aside(folder, formats.name_of(square, root)) }
   write_sheets(folder, root, plan.write)
   remove_squares(folder, root, plan.remove)
   remove_pending(folder)
+}
+
+// A file that was set aside earlier may be the only copy of what it holds, so it keeps its name.
+fn set_aside(folder: io.Folder, name: Str) {
+  var new_name = "{name}.damaged", number = 1
+  while folder.exists(new_name) {
+    number += 1
+    new_name = "{name}.damaged-{number}"
+  }
+
+  folder.rename_new(name, new_name)
 }
 
 fn write_sheets(folder: io.Folder, root: Square, sheets: [Sheet]) {
