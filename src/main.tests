@@ -199,6 +199,22 @@ test "a damaged square stops every change, but not totals elsewhere" with scenar
   })
 }
 
+test "a square that's beyond every position is read and removed like any other" with scenarios {
+  on_new_machine(() => {
+    _ = grove("init 999999999.95 0 1000000000 0 --capacity 1")
+    _ = grove("import", "1 1000000000 0 alive\n2 999999999.99 0 alive")
+    beyond = "square-se-se.txt"
+    saved = contents(beyond)
+    expect saved.starts_with("square 1000000000.01 0.00 0.02\n")
+
+    write_file("plot/{beyond}", "")
+    expect_error("recover", 4, "{beyond}: it's cut short")
+    write_file("plot/{beyond}", saved)
+    _ = grove("move 2 1000000000 0")
+    expect read_file("plot/{beyond}") is none
+  })
+}
+
 test "init restores lost settings, and doesn't write over the squares" with scenarios {
   with_register(["plant 1 1 1"], () => {
     remove_file("plot/register.txt")

@@ -101,9 +101,12 @@ fn load(folder: io.Folder, settings: Settings, area: Rectangle) -> Recovered {
 
   // If parents and children lie side by side, it takes their contents to tell which count.
   is_tidy = takeover.active_squares(root, Set.of(listed))?.size == listed.size
+
+  // A square can lie beyond every position, and so outside even the largest area.
+  may_skip = is_tidy and area != geometry.everywhere
   var contents = Map<Square, List<u8>>()
   for square in listed {
-    if is_tidy and not square.overlaps(area) { continue }
+    if may_skip and not square.overlaps(area) { continue }
     contents[square] = folder.read(formats.name_of(square, root))
   }
 
