@@ -117,6 +117,11 @@ const one_square = "square.txt 0.00 0.00 10.24 3\n"
 
 fn contents(name: Str) -> Text { read_file("plot/{name}") else panic("{name} is missing") }
 
+fn write_pending(line: Str) {
+  seedling = formats.parse_seedling(line) else panic("that's a seedling")
+  write_file("plot/pending.txt", formats.pending_text([seedling]))
+}
+
 // Puts the parent of `three` back beside its four children.
 fn restore_parent(status_of_first: Status = :alive) {
   lines = ["1 0 0 {status_of_first.name}", "2 5.12 5.12 alive", "3 10 10 alive"]
@@ -225,6 +230,24 @@ test "init restores lost settings, and doesn't write over the squares" with scen
   })
 }
 
+test "init doesn't take squares that are too small for its land for an empty folder"
+    with scenarios {
+  with_register(three, () => {
+    remove_file("plot/register.txt")
+    expect_error("init 0 0 0 0", 4, "square.txt: it's missing")
+    expect read_file("plot/register.txt") is none and read_file("plot/square.txt") is none
+  })
+}
+
+test "init doesn't take a folder with a pending change for an empty one" with scenarios {
+  with_register(["plant 1 1 1"], () => {
+    write_pending("2 2 2 alive")
+    remove_file("plot/register.txt")
+    remove_file("plot/square.txt")
+    expect_error("init 0 0 10 10", 4, "square.txt: it's missing")
+  })
+}
+
 // Each of these tries a kill, a power cut and a failing disk at the command's file operations.
 fn check_crashes(setup: [Text], command: Str, input: Str = "") {
   with_register(setup, () => {
@@ -304,8 +327,7 @@ test "another change after a crash keeps all or none of the interrupted one" wit
 
 test "a register on a failing disk can still be read" with scenarios {
   with_register([], () => {
-    seedling = formats.parse_seedling("1 1 1 alive") else panic("that's a seedling")
-    write_file("plot/pending.txt", formats.pending_text([seedling]))
+    write_pending("1 1 1 alive")
     scenarios.set_disk_fault(:error)
     expect run_command("plot recover").exit_code == 3
     listing = run_command("plot list")

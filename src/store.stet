@@ -25,7 +25,7 @@ pub fn create(path: Path, settings: Settings) {
   }
 
   root = settings.root()
-  if is_unused(folder, root) {
+  if is_unused(folder) {
     folder.save(
       formats.name_of(root, root),
       formats.sheet_text(Sheet { square: root, seedlings: [] }),
@@ -38,7 +38,11 @@ pub fn create(path: Path, settings: Settings) {
 }
 
 // An interrupted `create` may have left an empty first square, perhaps for other land.
-fn is_unused(folder: io.Folder, root: Square) -> Bool {
+fn is_unused(folder: io.Folder) -> Bool {
+  if folder.exists(formats.pending_name) { return false }
+
+  // Only the largest land has a square for every name that some register could have used.
+  root = Square.around(geometry.everywhere)
   list_squares(folder, root).all(square => {
     square == root and formats.is_empty_sheet(folder.read(formats.name_of(root, root)))
   })
