@@ -92,6 +92,20 @@ pub fn Square.quarter(self, corner: Corner) -> Square {
   }
 }
 
+// Whether splitting `outer` any number of times, or not at all, can give this square.
+pub spec fn Square.comes_from(self, outer: Square) -> Bool {
+  decreases outer.side.units
+
+  claim if result { outer.encloses(self) }
+
+  if self == outer { return true }
+  outer.can_split()
+    and (@comes_from(outer.quarter(:sw))
+      or @comes_from(outer.quarter(:se))
+      or @comes_from(outer.quarter(:nw))
+      or @comes_from(outer.quarter(:ne)))
+}
+
 pub fn Square.quarter_holding(self, position: Position) -> Square {
   require @can_split() and @holds(position)
 

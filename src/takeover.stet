@@ -30,6 +30,22 @@ pub fn active_squares(square: Square, files: Set<Square>) -> List<Square>? {
     if has_complete_children(square, files) { not active.has(square) } else { active == [square] }
   }
 
+  // The same holds at every depth. No square stays active if its four children are complete, and
+  // nothing inside a square is active unless they are.
+  claim if result is some(active) {
+    every each in active { not has_complete_children(each, files) }
+  }
+
+  claim if result is some(active) {
+    every parent: Square {
+      every each in active {
+        if parent.comes_from(square) and parent.encloses(each) and each != parent {
+          has_complete_children(parent, files)
+        }
+      }
+    }
+  }
+
   // Whatever files a crash left, each position is in exactly one active square, which has a file.
   claim if result is some(active) {
     every position: Position {
@@ -38,7 +54,7 @@ pub fn active_squares(square: Square, files: Set<Square>) -> List<Square>? {
   }
 
   claim if result is some(active) {
-    every each in active { files.has(each) and each.side <= square.side }
+    every each in active { files.has(each) and each.comes_from(square) }
   }
 
   if square.can_split()

@@ -14,6 +14,17 @@ test "a child is complete if its own four children are" {
   expect active_squares(root, Set.of(leaves[1..] + [root])) == [root]
 }
 
+test "the rule is the same for a parent further down" {
+  parent = root.quarter(:sw)
+  others = children(root)[1..]
+  written = children(parent).filter(_ => each(false, true))
+  expected: List<Square> = if written.size == 4 { written } else { [parent] }
+  expect active_squares(root, Set.of(written + [parent] + others)) == expected + others
+
+  // None of them counts while the root is waiting for another of its children.
+  expect active_squares(root, Set.of(written + [parent, root] + others[1..])) == [root]
+}
+
 test "without the parent, a missing child is named" {
   leaves = children(root.quarter(:sw)) + children(root)[1..]
   lost = leaves[each(0..7)]
