@@ -29,6 +29,8 @@ spec fn changes_only(tag: Tag, was: Register, now: Register) -> Bool {
   }
 }
 
+pub fn Register.has(self, seedling: Seedling) -> Bool { @by_tag.get(seedling.tag) == seedling }
+
 pub fn Register.find(self, tag: Tag) -> Seedling {
   @by_tag.get(tag) else fail Refusal.unknown_tag(tag)
 }

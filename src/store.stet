@@ -59,7 +59,7 @@ pub fn read(path: Path, area: Rectangle = geometry.everywhere) -> Recovered {
 
   // Someone who sees an interrupted change won't repeat it, so a power cut mustn't undo it now. On
   // a failing disk, it's better to warn than to keep them from reading the register.
-  if not found.pending.is_empty() {
+  if not found.contents.pending.is_empty() {
     folder.sync() catch e {
       io.print_error("grove: {e.unquoted()}; a power cut may still undo the latest change")
     }
@@ -135,7 +135,7 @@ fn plan(capacity: Capacity, found: Recovered, changed: Register) -> Plan {
   // Every new or changed seedling is recorded as pending, and so is each that still was.
   claim every tag, seedling in changed.by_tag {
     result.pending.has(seedling)
-      or (found.register.by_tag.get(tag) == seedling and not found.pending.has(tag))
+      or (found.register.by_tag.get(tag) == seedling and not found.contents.overrides(tag))
   }
 
   // No file is written only to be removed.
@@ -144,13 +144,12 @@ fn plan(capacity: Capacity, found: Recovered, changed: Register) -> Plan {
   seedlings = changed.by_tag.values()
   sheets = layout.arrange(Square.around(changed.land), seedlings, capacity, found.active)
   kept = Set.of(sheets.map(sheet => sheet.square))
+  overridden = found.contents.pending_tags()
   Plan {
-    pending: seedlings.filter(each => {
-      found.pending.has(each.tag) or found.register.by_tag.get(each.tag) != each
-    }),
+    pending: seedlings.filter(each => overridden.has(each.tag) or not found.register.has(each)),
     set_aside: found.incomplete,
-    write: sheets.filter(sheet => found.sheets.get(sheet.square) != sheet.seedlings),
-    remove: found.sheets.keys().filter(square => not kept.has(square)),
+    write: sheets.filter(sheet => found.contents.sheets.get(sheet.square) != sheet.seedlings),
+    remove: found.contents.sheets.keys().filter(square => not kept.has(square)),
   }
 }
 
