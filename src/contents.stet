@@ -1,7 +1,8 @@
 // What the complete files in a register's folder hold, and what that means.
-import ./geometry { Square }
+import ./geometry { Rectangle, Square }
 import ./register { Register }
 import ./seedling { Seedling, Tag }
+import ./takeover
 
 pub data Contents {
   // The squares whose files are complete, whether or not they're active.
@@ -38,4 +39,30 @@ pub spec fn Contents.records(self, seedling: Seedling) -> Bool {
 // No seedling that's recorded is missing from the register, and it has no others.
 pub spec fn Contents.gives(self, register: Register) -> Bool {
   every seedling: Seedling { register.has(seedling) == @records(seedling) }
+}
+
+// The files cover the land, and don't contradict each other.
+pub spec fn Contents.is_consistent(self, land: Rectangle) -> Bool {
+  takeover.is_complete(Square.around(land), @complete)
+    and @pending.all_distinct(each => each.tag)
+    and @could_be_a_register(land)
+    and every square in @complete {
+      every seedling: Seedling {
+        if @records(seedling) and not @overrides(seedling.tag) { @lists_rightly(square, seedling) }
+      }
+    }
+}
+
+pub spec fn Contents.could_be_a_register(self, land: Rectangle) -> Bool {
+  every a: Seedling, b: Seedling {
+    if @records(a) {
+      land.holds(a.position) and if @records(b) and a.tag == b.tag { a == b }
+    }
+  }
+}
+
+// The square's file has the seedling once if it stands in the square, and otherwise not at all.
+pub spec fn Contents.lists_rightly(self, square: Square, seedling: Seedling) -> Bool {
+  times = if @sheets.get(square) is some(seedlings) { seedlings.count_of(seedling) } else { 0 }
+  times == if square.holds(seedling.position) { 1 } else { 0 }
 }

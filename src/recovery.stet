@@ -1,4 +1,6 @@
 // Works out the register from whatever files are in its folder. It changes none of them.
+part proofs/recovery
+
 import ./contents { Contents }
 import ./formats { Damage, Settings }
 import ./geometry { Rectangle, Square }
@@ -27,45 +29,52 @@ pub type Recovered {
   claim every square in @incomplete { not @contents.complete.has(square) }
 
 pub fn recover(settings: Settings, files: Files) -> Recovered {
-  claim if succeeds { result.register.land == settings.land }
-
-  // The register is made from every complete file that was read, and from nothing else.
   claim if succeeds {
-    every square: Square {
-      result.contents.sheets.get(square) == files.sheet(square, result.root)
-    }
+    result.register.land == settings.land and identical(result.contents, files.parse(result.root))
   }
 
-  claim if succeeds {
-    every square: Square {
-      result.contents.complete.has(square)
-        == (files.listed.has(square)
-          and (result.contents.sheets.has(square) or not files.contents.has(square)))
-    }
-  }
-
-  claim if succeeds {
-    if files.pending is some(bytes) {
-      formats.parse_pending(bytes) returns pending and result.contents.pending == pending
-    } else {
-      result.contents.pending.is_empty()
-    }
+  // Files that cover the land and don't contradict each other are never refused.
+  claim if files.parse(settings.root()) returns contents {
+    if contents.is_consistent(settings.land) { succeeds }
   }
 
   root = settings.root()
-  sheets = parse_sheets(root, files)
-  incomplete = files.contents.keys().filter(square => not sheets.has(square))
-  complete = Set.of(files.listed).difference(Set.of(incomplete))
-  active = takeover.active_squares(root, complete) else fail gap(root, complete, files)
-  pending: List<Seedling> = if files.pending is some(bytes) {
-    formats.parse_pending(bytes)
-  } else {
-    []
+  contents = files.parse(root)
+  active =
+    takeover.active_squares(root, contents.complete) else fail gap(root, contents.complete, files)
+  Recovered {
+    register: rebuild(settings.land, contents, active),
+    root,
+    active,
+    contents,
+    incomplete: files.contents.keys().filter(square => not contents.sheets.has(square)),
+  }
+}
+
+// Parses every complete file that was read.
+pub fn Files.parse(self, root: Square) -> Contents {
+  claim if succeeds {
+    every square: Square {
+      result.sheets.get(square) == @sheet(square, root)
+        and result.complete.has(square)
+          == (@listed.has(square) and (result.sheets.has(square) or not @contents.has(square)))
+    }
   }
 
-  contents = Contents { complete, sheets, pending }
-  register = rebuild(settings.land, contents, active)
-  Recovered { register, root, active, contents, incomplete }
+  claim if succeeds {
+    if @pending is some(bytes) {
+      result.pending == formats.parse_pending(bytes)
+    } else {
+      result.pending.is_empty()
+    }
+  }
+
+  sheets = parse_sheets(root, self)
+  Contents {
+    complete: Set.of(@listed.filter(square => sheets.has(square) or not @contents.has(square))),
+    sheets,
+    pending: if @pending is some(bytes) { formats.parse_pending(bytes) } else { [] },
+  }
 }
 
 // What the square's file holds, if it was read and is complete.
@@ -107,32 +116,57 @@ fn gap(root: Square, complete: Set<Square>, files: Files) -> Damage {
 }
 
 fn rebuild(land: Rectangle, contents: Contents, active: [Square]) -> Register {
+  proved require takeover.active_squares(Square.around(land), contents.complete) == active
   claim if succeeds { result.land == land and contents.gives(result) }
+  claim if contents.is_consistent(land) { succeeds }
 
   root = Square.around(land)
   overridden = contents.pending_tags()
   var register = Register.new(land)
   add_new(edit register, contents.pending, Set(), formats.pending_name)
   for at, square in active {
-    invariant register.land == land
-    invariant every each: Seedling {
-      register.has(each)
-        == (contents.pending.has(each)
-          or (not contents.overrides(each.tag)
-            and any done in active[..at] { contents.lists(done, each) }))
-    }
+    invariant register.land == land and has_gathered(register, contents, active[..at])
 
     seedlings = contents.sheets.get(square) else continue
+    prove if contents.is_consistent(land) { can_add(register, seedlings, overridden) } by {
+      next_sheet_fits(contents, active, at, register, seedlings, overridden)
+    }
+
     add_new(edit register, seedlings, overridden, formats.name_of(square, root))
+  }
+
+  prove every each: Seedling {
+    if contents.is_consistent(land) and contents.records(each) { register.has(each) }
+  } by {
+    leftovers_add_nothing(contents, active, register, each)
   }
 
   check_leftovers(contents, active, register)
   register
 }
 
+spec fn has_gathered(register: Register, contents: Contents, squares: [Square]) -> Bool {
+  every each: Seedling {
+    register.has(each)
+      == (contents.pending.has(each)
+        or (not contents.overrides(each.tag)
+          and any square in squares { contents.lists(square, each) }))
+  }
+}
+
+spec fn can_add(register: Register, seedlings: [Seedling], overridden: Set<Tag>) -> Bool {
+  every at, each in seedlings {
+    overridden.has(each.tag)
+      or (register.land.holds(each.position)
+        and not register.by_tag.has(each.tag)
+        and every earlier in 0..at { seedlings[earlier].tag != each.tag })
+  }
+}
+
 // Adds one file's seedlings, except those that are overridden.
 fn add_new(edit register: Register, seedlings: [Seedling], overridden: Set<Tag>, file: Str) {
   claim register.land == old register.land
+  claim if can_add(old register, seedlings, overridden) { succeeds }
   claim if succeeds {
     every each: Seedling {
       register.has(each)
