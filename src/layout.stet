@@ -1,12 +1,20 @@
 // Decides which squares split and which rejoin, and shares the seedlings out among them.
 import ./geometry { Corner, Position, Rectangle, Square }
 import ./seedling { Seedling, Status }
+import ./takeover
 
 // How many seedlings a square holds before it's crowded.
 pub type Capacity = Int where it >= 1
 
 // A square with its seedlings, which is what one file holds.
 pub data Sheet { square: Square, seedlings: List<Seedling> }
+
+// The sheet has just those of the seedlings that stand in its square.
+pub spec fn Sheet.is_part_of(self, all: [Seedling]) -> Bool {
+  every each: Seedling {
+    @seedlings.count_of(each) == if @square.holds(each.position) { all.count_of(each) } else { 0 }
+  }
+}
 
 fn is_one_spot(seedlings: [Seedling]) -> Bool {
   seedlings.all(each => each.position == seedlings[0].position)
@@ -42,6 +50,15 @@ pub fn arrange(
 
   claim every each: Seedling {
     result.sum(sheet => sheet.seedlings.count_of(each)) == seedlings.count_of(each)
+  }
+
+  claim every sheet in result {
+    square.encloses(sheet.square) and sheet.is_part_of(seedlings)
+  }
+
+  // Once they all have files, recovery finds no gap, whatever other files there are.
+  claim every files: Set<Square> {
+    if every sheet in result { files.has(sheet.square) } { takeover.is_complete(square, files) }
   }
 
   // No total changes.
@@ -82,6 +99,16 @@ pub fn arrange(
         } else {
           0
         }
+    }
+
+    invariant every sheet in sheets {
+      square.encloses(sheet.square) and sheet.is_part_of(seedlings)
+    }
+
+    invariant every files: Set<Square> {
+      if every sheet in sheets { files.has(sheet.square) } {
+        every done in Corner.all[..at] { takeover.is_complete(square.quarter(done), files) }
+      }
     }
 
     invariant every area: Rectangle, status: Status {

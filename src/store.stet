@@ -4,7 +4,8 @@ import file_changes
 import io
 import ./formats { Settings }
 import ./geometry { Rectangle, Square }
-import ./layout { Capacity, Sheet }
+import ./layout { Sheet }
+import ./plan { Plan }
 import ./recovery { Files, Recovered }
 import ./register { Register }
 import ./seedling { Seedling }
@@ -81,7 +82,7 @@ pub fn change<E>(path: Path, make_change: fn(edit Register) fails E) {
   var changed = copy found.register
   make_change(edit changed)
   _ = file_changes.remove_temps(path)
-  commit(folder, found.root, plan(settings.capacity, found, changed)) catch e {
+  commit(folder, found.root, Plan(settings.capacity, found, changed)) catch e {
     fail Problem.interrupted(e)
   }
 }
@@ -121,36 +122,6 @@ fn load(folder: io.Folder, settings: Settings, area: Rectangle) -> Recovered {
   }
 
   found
-}
-
-// What it takes to bring the folder up to date.
-data Plan {
-  pending: List<Seedling>,
-  set_aside: List<Square>,
-  write: List<Sheet>,
-  remove: List<Square>,
-}
-
-fn plan(capacity: Capacity, found: Recovered, changed: Register) -> Plan {
-  // Every new or changed seedling is recorded as pending, and so is each that still was.
-  claim every tag, seedling in changed.by_tag {
-    result.pending.has(seedling)
-      or (found.register.by_tag.get(tag) == seedling and not found.contents.overrides(tag))
-  }
-
-  // No file is written only to be removed.
-  claim every sheet in result.write { not result.remove.has(sheet.square) }
-
-  seedlings = changed.by_tag.values()
-  sheets = layout.arrange(Square.around(changed.land), seedlings, capacity, found.active)
-  kept = Set.of(sheets.map(sheet => sheet.square))
-  overridden = found.contents.pending_tags()
-  Plan {
-    pending: seedlings.filter(each => overridden.has(each.tag) or not found.register.has(each)),
-    set_aside: found.incomplete,
-    write: sheets.filter(sheet => found.contents.sheets.get(sheet.square) != sheet.seedlings),
-    remove: found.contents.sheets.keys().filter(square => not kept.has(square)),
-  }
 }
 
 // The change happens when the pending file is saved. From then on, old and new square files differ
