@@ -1,5 +1,6 @@
 // What the complete files in a register's folder hold, and what that means.
 import ./geometry { Rectangle, Square }
+import ./layout { Sheet }
 import ./register { Register }
 import ./seedling { Seedling, Tag }
 import ./takeover
@@ -13,6 +14,21 @@ pub data Contents {
 
   // A change that's recorded, but may not have reached every square. It overrides their files.
   pending: List<Seedling>,
+}
+
+pub spec fn Contents.was_all_read(self) -> Bool {
+  every square: Square { @sheets.has(square) == @complete.has(square) }
+}
+
+pub spec fn Contents.are_in_their_squares(self) -> Bool {
+  every square, seedlings in @sheets {
+    every each in seedlings { square.holds(each.position) }
+  }
+}
+
+// A file may give its seedlings back in another order.
+pub spec fn Contents.has_saved(self, sheet: Sheet) -> Bool {
+  @sheets.get(sheet.square) is some(seedlings) and is_permutation(seedlings, sheet.seedlings)
 }
 
 pub spec fn Contents.overrides(self, tag: Tag) -> Bool {

@@ -1,10 +1,14 @@
 // Decides which files a change writes and removes. The store module carries that out.
+part proofs/plan
+
 import ./contents { Contents }
-import ./geometry { Square }
+import ./formats { Settings }
+import ./geometry { Position, Rectangle, Square }
 import ./layout { Capacity, Sheet }
-import ./recovery { Recovered }
+import ./recovery { Files, Recovered }
 import ./register { Register }
 import ./seedling { Seedling }
+import ./takeover
 
 // What it takes to bring the folder up to date.
 pub data Plan {
@@ -15,11 +19,32 @@ pub data Plan {
 }
 
 pub fn Plan.new(capacity: Capacity, found: Recovered, changed: Register) -> Plan {
+  proved require found.contents.was_all_read() and changed.grew_from(found.register)
+
+  // Wherever a crash stops it, the files give the changed register. They're consistent too, unless
+  // they weren't before, as when an older file has been put back by hand.
+  claim every now: Contents {
+    if result.is_underway(found.contents, now) {
+      now.gives(changed)
+        and if found.contents.is_consistent(changed.land) { now.is_consistent(changed.land) }
+    }
+  }
+
+  // When it's done, the squares give the changed register without pending.txt.
+  claim every now: Contents {
+    if result.is_done(found.contents, now) {
+      now.gives(changed) and now.is_consistent(changed.land)
+    }
+  }
+
   // Every new or changed seedling is recorded as pending, and so is each that still was.
   claim every tag, seedling in changed.by_tag {
     result.pending.has(seedling)
       or (found.register.by_tag.get(tag) == seedling and not found.contents.overrides(tag))
   }
+
+  // So with nothing to record, the pending.txt that's there needn't be replaced.
+  claim if result.pending.is_empty() { found.contents.pending.is_empty() }
 
   // No file is written only to be removed.
   claim every sheet in result.write { not result.remove.has(sheet.square) }
@@ -37,12 +62,47 @@ pub fn Plan.new(capacity: Capacity, found: Recovered, changed: Register) -> Plan
   sheets = layout.arrange(Square.around(changed.land), seedlings, capacity, found.active)
   kept = Set.of(sheets.map(sheet => sheet.square))
   overridden = found.contents.pending_tags()
-  Plan {
+  plan = Plan {
     pending: seedlings.filter(each => overridden.has(each.tag) or not found.register.has(each)),
     set_aside: found.incomplete,
     write: sheets.filter(sheet => found.contents.sheets.get(sheet.square) != sheet.seedlings),
     remove: found.contents.sheets.keys().filter(square => not kept.has(square)),
   }
+
+  prove plan.is_right(sheets, found, changed) by {
+    values_are_listed_once(changed, seedlings)
+    prove plan.pending.all_distinct(each => each.tag)
+    prove every each: Seedling { plan.pending.has(each) == is_pending(each, found, changed) }
+    prove every sheet in sheets { is_exact(sheet.square, sheet.seedlings, changed) }
+  }
+
+  prove if found.contents.pending.first() is some(each) {
+    found.register.has(each)
+      and changed.by_tag.has(each.tag)
+      and is_pending(changed.by_tag[each.tag], found, changed)
+  }
+
+  prove every now: Contents {
+    if plan.is_underway(found.contents, now) {
+      now.gives(changed)
+        and if found.contents.is_consistent(changed.land) { now.is_consistent(changed.land) }
+    }
+  } by {
+    is_safe_underway(plan, sheets, found, changed, now)
+  }
+
+  prove every now: Contents {
+    if plan.is_done(found.contents, now) { now.gives(changed) and now.is_consistent(changed.land) }
+  } by {
+    is_safe_when_done(plan, sheets, found, changed, now)
+  }
+
+  plan
+}
+
+spec fn is_pending(seedling: Seedling, found: Recovered, changed: Register) -> Bool {
+  changed.has(seedling)
+    and (found.contents.overrides(seedling.tag) or not found.register.has(seedling))
 }
 
 // Each of the sheets is written unless it's there already, and every other file is removed.
@@ -55,4 +115,61 @@ spec fn Plan.leaves(self, sheets: [Sheet], was: Contents) -> Bool {
     and every square, _ in was.sheets {
       @remove.has(square) or any sheet in sheets { sheet.square == square }
     }
+}
+
+// What a crash may leave between the saving of pending.txt and its removal.
+pub spec fn Plan.is_underway(self, was: Contents, now: Contents) -> Bool {
+  is_permutation(now.pending, @pending) and @may_leave_squares(was, now)
+}
+
+// Any of the new files may be in place. Once they all are, any of the unwanted ones may be gone.
+spec fn Plan.may_leave_squares(self, was: Contents, now: Contents) -> Bool {
+  now.was_all_read() and every square: Square {
+    now.sheets.get(square) == was.sheets.get(square)
+      or any sheet in @write { sheet.square == square and now.has_saved(sheet) }
+      or (not now.sheets.has(square) and @remove.has(square) and @is_written(now))
+  }
+}
+
+spec fn Plan.is_written(self, now: Contents) -> Bool {
+  every sheet in @write { now.has_saved(sheet) }
+}
+
+pub spec fn Plan.is_done(self, was: Contents, now: Contents) -> Bool {
+  now.pending.is_empty()
+    and @may_leave_squares(was, now)
+    and @is_written(now)
+    and every square in @remove { not now.sheets.has(square) }
+}
+
+// Once pending.txt is saved, recovery returns the changed register wherever the plan stopped. The
+// files are consistent, so it doesn't refuse them, and the next change can rely on this in turn.
+pub proof fn a_crash_loses_nothing(
+  settings: Settings,
+  found: Recovered,
+  changed: Register,
+  left: Files,
+) {
+  require changed.land == settings.land and changed.grew_from(found.register)
+  require found.contents.was_all_read() and found.contents.is_consistent(settings.land)
+
+  claim if Plan(settings.capacity, found, changed) returns plan
+      and left.parse(settings.root()) returns now {
+    if plan.is_underway(found.contents, now) or plan.is_done(found.contents, now) {
+      now.is_consistent(settings.land)
+        and if recovery.recover(settings, left) returns again {
+          again.contents.is_consistent(settings.land)
+            and every each: Seedling { again.register.has(each) == changed.has(each) }
+        }
+    }
+  }
+}
+
+// The first change starts from consistent files too.
+pub proof fn a_new_register_is_consistent(land: Rectangle, contents: Contents) {
+  require contents.was_all_read() and contents.pending.is_empty()
+  require contents.sheets.has(Square.around(land))
+  require every _, seedlings in contents.sheets { seedlings.is_empty() }
+
+  claim contents.is_consistent(land)
 }

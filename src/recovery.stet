@@ -25,6 +25,8 @@ pub type Recovered {
   // A missing or damaged file is never taken for empty land.
   claim @root == Square.around(@register.land) and takeover.is_complete(@root, @contents.complete)
 
+  claim @contents.are_in_their_squares()
+
   // Nothing that counts is going to be set aside.
   claim every square in @incomplete { not @contents.complete.has(square) }
 
@@ -53,6 +55,7 @@ pub fn recover(settings: Settings, files: Files) -> Recovered {
 
 // Parses every complete file that was read.
 pub fn Files.parse(self, root: Square) -> Contents {
+  claim if succeeds { result.are_in_their_squares() }
   claim if succeeds {
     every square: Square {
       result.sheets.get(square) == @sheet(square, root)

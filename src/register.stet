@@ -29,6 +29,10 @@ spec fn changes_only(tag: Tag, was: Register, now: Register) -> Bool {
   }
 }
 
+pub spec fn Register.grew_from(self, was: Register) -> Bool {
+  @land == was.land and every tag, _ in was.by_tag { @by_tag.has(tag) }
+}
+
 pub fn Register.has(self, seedling: Seedling) -> Bool { @by_tag.get(seedling.tag) == seedling }
 
 pub fn Register.find(self, tag: Tag) -> Seedling {

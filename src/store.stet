@@ -101,6 +101,8 @@ fn list_squares(folder: io.Folder, root: Square) -> List<Square> {
 }
 
 fn load(folder: io.Folder, settings: Settings, area: Rectangle) -> Recovered {
+  claim if succeeds and area == geometry.everywhere { result.contents.was_all_read() }
+
   root = settings.root()
   listed = list_squares(folder, root)
 
@@ -110,7 +112,10 @@ fn load(folder: io.Folder, settings: Settings, area: Rectangle) -> Recovered {
   // A square can lie beyond every position, and so outside even the largest area.
   may_skip = is_tidy and area != geometry.everywhere
   var contents = Map<Square, List<u8>>()
-  for square in listed {
+  for at, square in listed {
+    invariant every each, _ in contents { listed.has(each) }
+    invariant may_skip or every each in listed[..at] { contents.has(each) }
+
     if may_skip and not square.overlaps(area) { continue }
     contents[square] = folder.read(formats.name_of(square, root))
   }
@@ -124,9 +129,8 @@ fn load(folder: io.Folder, settings: Settings, area: Rectangle) -> Recovered {
   found
 }
 
-// The change happens when the pending file is saved. From then on, old and new square files differ
-// only in the seedlings that it overrides, so any of them that cover the land give the same
-// register. The old ones cover it until the new ones do.
+// The change happens when the pending file is saved. From then on, each step keeps the folder in a
+// state that `Plan.is_underway` allows, and `a_crash_loses_nothing` covers all of those.
 fn commit(folder: io.Folder, root: Square, plan: Plan) {
   // No square is written until the change is safely recorded.
   claim before write_sheets(_, _, _) {

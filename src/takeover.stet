@@ -75,3 +75,34 @@ pub fn missing_square(square: Square, files: Set<Square>) -> Square {
     else panic("an incomplete square has an incomplete child")
   missing_square(square.quarter(corner), files)
 }
+
+pub proof fn more_files_complete_it(square: Square, files: Set<Square>, more: Set<Square>) {
+  require is_complete(square, files), every file in files { more.has(file) }
+  decreases square.side.units
+
+  claim is_complete(square, more)
+
+  if not files.has(square) {
+    more_files_complete_it(square.quarter(:sw), files, more)
+    more_files_complete_it(square.quarter(:se), files, more)
+    more_files_complete_it(square.quarter(:nw), files, more)
+    more_files_complete_it(square.quarter(:ne), files, more)
+  }
+}
+
+pub proof fn some_file_holds(square: Square, files: Set<Square>, position: Position) {
+  require is_complete(square, files), square.holds(position)
+  decreases square.side.units
+
+  claim any file in files { file.holds(position) }
+
+  if not files.has(square) {
+    prove every corner in Corner.all {
+      if square.quarter(corner).holds(position) {
+        any file in files { file.holds(position) }
+      }
+    } by {
+      some_file_holds(square.quarter(corner), files, position)
+    }
+  }
+}

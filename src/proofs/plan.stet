@@ -1,0 +1,314 @@
+// Why the files give the changed register at each point of a plan.
+part of plan
+
+// The square's file agrees with the register, except about the seedlings that are overridden.
+spec fn agrees(contents: Contents, square: Square, register: Register) -> Bool {
+  contents.sheets.get(square) is some(seedlings) and every each: Seedling {
+    contents.overrides(each.tag)
+      or seedlings.count_of(each)
+        == if register.has(each) and square.holds(each.position) { 1 } else { 0 }
+  }
+}
+
+// If every file agrees with a register, then any of them that cover the land give that register.
+proof fn agreeing_files_give(contents: Contents, register: Register) {
+  require takeover.is_complete(Square.around(register.land), contents.complete)
+  require contents.was_all_read(), contents.pending.all_distinct(each => each.tag)
+  require every each in contents.pending { register.has(each) }
+  require every square in contents.complete { agrees(contents, square, register) }
+
+  claim contents.gives(register) and contents.is_consistent(register.land)
+
+  prove every each: Seedling {
+    if contents.records(each) { register.has(each) }
+  }
+
+  prove every each: Seedling {
+    if register.has(each) { contents.records(each) }
+  } by {
+    prove Square.around(register.land).holds(each.position)
+    takeover.some_file_holds(Square.around(register.land), contents.complete, each.position)
+  }
+}
+
+spec fn is_exact(square: Square, seedlings: [Seedling], register: Register) -> Bool {
+  every each: Seedling {
+    seedlings.count_of(each)
+      == if register.has(each) and square.holds(each.position) { 1 } else { 0 }
+  }
+}
+
+// All that the proofs below need to know of a plan.
+spec fn Plan.is_right(self, sheets: [Sheet], found: Recovered, changed: Register) -> Bool {
+  found.contents.was_all_read()
+    and changed.grew_from(found.register)
+    and @leaves(sheets, found.contents)
+    and @pending.all_distinct(each => each.tag)
+    and every each: Seedling { @pending.has(each) == is_pending(each, found, changed) }
+    and every sheet in sheets { is_exact(sheet.square, sheet.seedlings, changed) }
+    and every position: Position {
+      if found.root.holds(position) {
+        any sheet in sheets { sheet.square.holds(position) }
+      }
+    }
+    and every files: Set<Square> {
+      if every sheet in sheets { files.has(sheet.square) } {
+        takeover.is_complete(found.root, files)
+      }
+    }
+}
+
+// What isn't pending is the same before and after the change.
+proof fn the_rest_is_unchanged(
+  plan: Plan,
+  sheets: [Sheet],
+  found: Recovered,
+  changed: Register,
+  now: Contents,
+  seedling: Seedling,
+) {
+  require plan.is_right(sheets, found, changed), is_permutation(now.pending, plan.pending)
+  require not now.overrides(seedling.tag)
+
+  claim not found.contents.overrides(seedling.tag)
+  claim changed.has(seedling) == found.register.has(seedling)
+
+  prove every each in plan.pending { now.pending.has(each) and each.tag != seedling.tag }
+  prove every each in found.contents.pending {
+    found.register.has(each) and changed.by_tag.has(each.tag)
+  }
+
+  if changed.by_tag.get(seedling.tag) is some(latest) {
+    prove changed.has(latest) and not plan.pending.has(latest)
+    prove not is_pending(latest, found, changed)
+  }
+}
+
+// The old files cover the land until the new ones do.
+proof fn the_land_stays_covered(
+  plan: Plan,
+  sheets: [Sheet],
+  found: Recovered,
+  changed: Register,
+  now: Contents,
+) {
+  require plan.is_right(sheets, found, changed), plan.may_leave_squares(found.contents, now)
+
+  claim takeover.is_complete(found.root, now.complete)
+
+  if plan.is_written(now) {
+    prove every sheet in sheets { now.complete.has(sheet.square) }
+  } else {
+    takeover.more_files_complete_it(found.root, found.contents.complete, now.complete)
+  }
+}
+
+proof fn each_file_is_old_or_exact(
+  plan: Plan,
+  sheets: [Sheet],
+  found: Recovered,
+  changed: Register,
+  now: Contents,
+  square: Square,
+  seedlings: [Seedling],
+) {
+  require plan.is_right(sheets, found, changed), plan.may_leave_squares(found.contents, now)
+  require now.sheets.get(square) == seedlings
+
+  claim found.contents.sheets.get(square) == seedlings or is_exact(square, seedlings, changed)
+
+  if plan.write.first_where(sheet => now.has_saved(sheet) and sheet.square == square)
+      is some(sheet) {
+    prove is_exact(square, sheet.seedlings, changed)
+    prove every each: Seedling { seedlings.count_of(each) == sheet.seedlings.count_of(each) }
+  }
+}
+
+proof fn no_seedling_is_made_up(
+  plan: Plan,
+  sheets: [Sheet],
+  found: Recovered,
+  changed: Register,
+  now: Contents,
+  seedling: Seedling,
+) {
+  require plan.is_right(sheets, found, changed), plan.is_underway(found.contents, now)
+  require now.records(seedling)
+
+  claim changed.has(seedling)
+
+  if now.pending.has(seedling) {
+    prove plan.pending.has(seedling)
+  } else {
+    the_rest_is_unchanged(plan, sheets, found, changed, now, seedling)
+    prove every square, seedlings in now.sheets {
+      if seedlings.has(seedling) { changed.has(seedling) }
+    } by {
+      each_file_is_old_or_exact(plan, sheets, found, changed, now, square, seedlings)
+      prove if found.contents.sheets.get(square) == seedlings { found.contents.records(seedling) }
+    }
+  }
+}
+
+// Once the new files are in place, each arranged square has just its own seedlings.
+proof fn written_sheets_are_exact(
+  plan: Plan,
+  sheets: [Sheet],
+  found: Recovered,
+  changed: Register,
+  now: Contents,
+  sheet: Sheet,
+) {
+  require plan.is_right(sheets, found, changed), plan.may_leave_squares(found.contents, now)
+  require plan.is_written(now), sheets.has(sheet)
+
+  claim now.sheets.get(sheet.square) is some(seedlings)
+    and is_exact(sheet.square, seedlings, changed)
+
+  prove now.sheets.has(sheet.square)
+
+  if now.sheets.get(sheet.square) is some(seedlings) {
+    each_file_is_old_or_exact(plan, sheets, found, changed, now, sheet.square, seedlings)
+    prove is_exact(sheet.square, sheet.seedlings, changed)
+    if plan.write.has(sheet) {
+      prove every each: Seedling { seedlings.count_of(each) == sheet.seedlings.count_of(each) }
+    }
+  }
+}
+
+proof fn no_seedling_is_lost(
+  plan: Plan,
+  sheets: [Sheet],
+  found: Recovered,
+  changed: Register,
+  now: Contents,
+  seedling: Seedling,
+) {
+  require plan.is_right(sheets, found, changed), plan.is_underway(found.contents, now)
+  require changed.has(seedling)
+
+  claim now.records(seedling)
+
+  prove every each in now.pending { plan.pending.has(each) and changed.has(each) }
+
+  if now.overrides(seedling.tag) {
+    prove now.pending.has(seedling)
+  } else if plan.is_written(now) {
+    prove found.root.holds(seedling.position)
+    if sheets.first_where(sheet => sheet.square.holds(seedling.position)) is some(sheet) {
+      written_sheets_are_exact(plan, sheets, found, changed, now, sheet)
+      prove now.lists(sheet.square, seedling)
+    }
+  } else {
+    the_rest_is_unchanged(plan, sheets, found, changed, now, seedling)
+    prove found.contents.records(seedling)
+    prove every square, listed in found.contents.sheets {
+      if listed.has(seedling) { now.lists(square, seedling) }
+    } by {
+      prove square.holds(seedling.position) and now.sheets.has(square)
+      if now.sheets.get(square) is some(seedlings) {
+        each_file_is_old_or_exact(plan, sheets, found, changed, now, square, seedlings)
+      }
+    }
+  }
+}
+
+// Old and new files differ only in the seedlings that are pending.
+proof fn each_file_agrees(
+  plan: Plan,
+  sheets: [Sheet],
+  found: Recovered,
+  changed: Register,
+  now: Contents,
+  square: Square,
+) {
+  require plan.is_right(sheets, found, changed), plan.is_underway(found.contents, now)
+  require found.contents.is_consistent(found.register.land), now.complete.has(square)
+
+  claim agrees(now, square, changed)
+
+  if now.sheets.get(square) is some(seedlings) {
+    each_file_is_old_or_exact(plan, sheets, found, changed, now, square, seedlings)
+    if found.contents.sheets.get(square) == seedlings {
+      prove every each: Seedling {
+        if not now.overrides(each.tag) {
+          seedlings.count_of(each)
+            == if changed.has(each) and square.holds(each.position) { 1 } else { 0 }
+        }
+      } by {
+        the_rest_is_unchanged(plan, sheets, found, changed, now, each)
+        prove changed.has(each) == found.contents.records(each)
+        prove if changed.has(each) { found.contents.lists_rightly(square, each) }
+        prove if not changed.has(each) { not seedlings.has(each) }
+      }
+    }
+  }
+}
+
+proof fn is_safe_underway(
+  plan: Plan,
+  sheets: [Sheet],
+  found: Recovered,
+  changed: Register,
+  now: Contents,
+) {
+  require plan.is_right(sheets, found, changed), plan.is_underway(found.contents, now)
+
+  claim now.gives(changed)
+  claim if found.contents.is_consistent(changed.land) { now.is_consistent(changed.land) }
+
+  prove every each: Seedling {
+    if now.records(each) { changed.has(each) }
+  } by {
+    no_seedling_is_made_up(plan, sheets, found, changed, now, each)
+  }
+
+  prove every each: Seedling {
+    if changed.has(each) { now.records(each) }
+  } by {
+    no_seedling_is_lost(plan, sheets, found, changed, now, each)
+  }
+
+  if found.contents.is_consistent(changed.land) {
+    the_land_stays_covered(plan, sheets, found, changed, now)
+    permutation_distinct(now.pending, plan.pending, each => each.tag)
+    prove every each in now.pending { plan.pending.has(each) }
+    prove every square in now.complete { agrees(now, square, changed) } by {
+      each_file_agrees(plan, sheets, found, changed, now, square)
+    }
+
+    agreeing_files_give(now, changed)
+  }
+}
+
+proof fn is_safe_when_done(
+  plan: Plan,
+  sheets: [Sheet],
+  found: Recovered,
+  changed: Register,
+  now: Contents,
+) {
+  require plan.is_right(sheets, found, changed), plan.is_done(found.contents, now)
+
+  claim now.gives(changed) and now.is_consistent(changed.land)
+
+  the_land_stays_covered(plan, sheets, found, changed, now)
+  prove every square in now.complete { agrees(now, square, changed) } by {
+    prove any sheet in sheets { sheet.square == square }
+    if sheets.first_where(sheet => sheet.square == square) is some(sheet) {
+      written_sheets_are_exact(plan, sheets, found, changed, now, sheet)
+    }
+  }
+
+  agreeing_files_give(now, changed)
+}
+
+proof fn values_are_listed_once(register: Register, seedlings: [Seedling]) {
+  require seedlings == register.by_tag.values()
+
+  claim every each: Seedling {
+    seedlings.count_of(each) == if register.has(each) { 1 } else { 0 }
+  }
+
+  prove seedlings.all_distinct(each => each.tag)
+}
