@@ -70,7 +70,7 @@ pub fn Plan.new(capacity: Capacity, found: Recovered, changed: Register) -> Plan
   }
 
   prove plan.is_right(sheets, found, changed) by {
-    values_are_listed_once(changed, seedlings)
+    register.values_are_listed_once(changed, seedlings)
     prove plan.pending.all_distinct(each => each.tag)
     prove every each: Seedling { plan.pending.has(each) == is_pending(each, found, changed) }
     prove every sheet in sheets { is_exact(sheet.square, sheet.seedlings, changed) }

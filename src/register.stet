@@ -35,6 +35,16 @@ pub spec fn Register.grew_from(self, was: Register) -> Bool {
 
 pub fn Register.has(self, seedling: Seedling) -> Bool { @by_tag.get(seedling.tag) == seedling }
 
+pub fn Register.within(self, area: Rectangle) -> List<Seedling> {
+  claim every each: Seedling {
+    result.count_of(each) == if @has(each) and area.holds(each.position) { 1 } else { 0 }
+  }
+
+  seedlings = @by_tag.values()
+  proof values_are_listed_once(self, seedlings)
+  seedlings.filter(each => area.holds(each.position))
+}
+
 pub fn Register.find(self, tag: Tag) -> Seedling {
   @by_tag.get(tag) else fail Refusal.unknown_tag(tag)
 }
@@ -82,4 +92,14 @@ pub fn Register.mark(edit self, tag: Tag, status: Status) {
   }
 
   @put(Seedling { ..@find(tag), status })
+}
+
+pub proof fn values_are_listed_once(register: Register, seedlings: [Seedling]) {
+  require seedlings == register.by_tag.values()
+
+  claim every each: Seedling {
+    seedlings.count_of(each) == if register.has(each) { 1 } else { 0 }
+  }
+
+  prove seedlings.all_distinct(each => each.tag)
 }

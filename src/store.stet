@@ -8,8 +8,8 @@ import ./layout { Sheet }
 import ./plan { Plan }
 import ./recovery { Files, Recovered }
 import ./register { Register }
+import ./search
 import ./seedling { Seedling }
-import ./takeover
 
 pub type Problem = no_register | other_settings(Settings) | interrupted(io.Error)
 
@@ -70,7 +70,7 @@ pub fn read(path: Path, area: Rectangle = geometry.everywhere) -> Recovered {
 }
 
 pub fn seedlings_within(path: Path, area: Rectangle) -> List<Seedling> {
-  read(path, area).register.by_tag.values().filter(each => area.holds(each.position))
+  read(path, area).register.within(area)
 }
 
 // Makes a change completely or not at all, along with any that a crash interrupted.
@@ -103,20 +103,21 @@ fn list_squares(folder: io.Folder, root: Square) -> List<Square> {
 fn load(folder: io.Folder, settings: Settings, area: Rectangle) -> Recovered {
   claim if succeeds and area == geometry.everywhere { result.contents.was_all_read() }
 
+  // It reads all of the squares that a search of the area has to.
+  claim before recovery.recover(_, files) {
+    every square: Square {
+      files.contents.has(square)
+        == search.squares_to_read(settings.root(), files.listed, area).has(square)
+    }
+  }
+
   root = settings.root()
   listed = list_squares(folder, root)
-
-  // If parents and children lie side by side, it takes their contents to tell which count.
-  is_tidy = takeover.active_squares(root, Set.of(listed))?.size == listed.size
-
-  // A square can lie beyond every position, and so outside even the largest area.
-  may_skip = is_tidy and area != geometry.everywhere
+  wanted = search.squares_to_read(root, listed, area)
   var contents = Map<Square, List<u8>>()
-  for at, square in listed {
-    invariant every each, _ in contents { listed.has(each) }
-    invariant may_skip or every each in listed[..at] { contents.has(each) }
+  for at, square in wanted {
+    invariant every each: Square { contents.has(each) == wanted[..at].has(each) }
 
-    if may_skip and not square.overlaps(area) { continue }
     contents[square] = folder.read(formats.name_of(square, root))
   }
 

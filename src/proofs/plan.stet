@@ -302,13 +302,3 @@ proof fn is_safe_when_done(
 
   agreeing_files_give(now, changed)
 }
-
-proof fn values_are_listed_once(register: Register, seedlings: [Seedling]) {
-  require seedlings == register.by_tag.values()
-
-  claim every each: Seedling {
-    seedlings.count_of(each) == if register.has(each) { 1 } else { 0 }
-  }
-
-  prove seedlings.all_distinct(each => each.tag)
-}
