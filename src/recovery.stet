@@ -35,6 +35,13 @@ pub fn recover(settings: Settings, files: Files) -> Recovered {
     result.register.land == settings.land and identical(result.contents, files.parse(result.root))
   }
 
+  // Every file that was read either counts as complete or is reported as incomplete.
+  claim if succeeds {
+    every square, _ in files.contents {
+      result.contents.sheets.has(square) or result.incomplete.has(square)
+    }
+  }
+
   // Files that cover the land and don't contradict each other are never refused.
   claim if files.parse(settings.root()) returns contents {
     if contents.is_consistent(settings.land) { succeeds }

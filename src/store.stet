@@ -75,6 +75,16 @@ pub fn seedlings_within(path: Path, area: Rectangle) -> List<Seedling> {
 
 // Makes a change completely or not at all, along with any that a crash interrupted.
 pub fn change<E>(path: Path, make_change: fn(edit Register) fails E) {
+  // It takes the lock for itself alone before it reads the squares.
+  claim before load(_, _, _) { io.Folder.lock(shared: false) returned _ }
+
+  // It carries out the plan for what it found, and doesn't succeed until that's done.
+  claim before commit(_, root, plan) {
+    last load returned found and root == found.root and last Plan.new returned made and plan == made
+  }
+
+  claim if succeeds { commit returned _ }
+
   folder = io.Folder.open_to_edit(path)
   _lock = folder.lock()
   settings = read_settings(folder)
@@ -138,6 +148,19 @@ fn commit(folder: io.Folder, root: Square, plan: Plan) {
     io.Folder.sync returned _ and (plan.pending.is_empty() or io.Folder.save returned _)
   }
 
+  // That record is the plan's, and is saved durably.
+  claim before io.Folder.save(_, name, bytes, _, durable) {
+    name == formats.pending_name and bytes == formats.pending_text(plan.pending).bytes and durable
+  }
+
+  // An incomplete file is out of the way before a square can be written over it.
+  claim before write_sheets(_, _, _) {
+    every square in plan.set_aside { set_aside(square: square) returned _ }
+  }
+
+  // Setting it aside replaces no other file.
+  claim never uses io.Folder.rename except [io.Folder.save, write_sheets]
+
   // No file is removed until all of the new squares are on the disk.
   claim before io.Folder.remove(_, _, _) {
     write_sheets(sheets: plan.write) returned _ and file_changes.save_many returned _
@@ -146,20 +169,23 @@ fn commit(folder: io.Folder, root: Square, plan: Plan) {
   // The record of the change is the last to go.
   claim before remove_pending(_) { remove_squares(squares: plan.remove) returned _ }
 
+  claim if succeeds { remove_pending returned _ }
+
   // A run that was killed may have left names that a power cut would still undo.
   folder.sync()
   if not plan.pending.is_empty() {
     folder.save(formats.pending_name, formats.pending_text(plan.pending))
   }
 
-  for square in plan.set_aside { set_aside(folder, formats.name_of(square, root)) }
+  for square in plan.set_aside { set_aside(folder, root, square) }
   write_sheets(folder, root, plan.write)
   remove_squares(folder, root, plan.remove)
   remove_pending(folder)
 }
 
 // A file that was set aside earlier may be the only copy of what it holds, so it keeps its name.
-fn set_aside(folder: io.Folder, name: Str) {
+fn set_aside(folder: io.Folder, root: Square, square: Square) {
+  name = formats.name_of(square, root)
   var new_name = "{name}.damaged", number = 1
   while folder.exists(new_name) {
     number += 1
@@ -170,6 +196,14 @@ fn set_aside(folder: io.Folder, name: Str) {
 }
 
 fn write_sheets(folder: io.Folder, root: Square, sheets: [Sheet]) {
+  claim if succeeds {
+    every sheet in sheets {
+      any file_changes.SaveBatch.stage(_, _, name, _, _) returned _ {
+        name == formats.name_of(sheet.square, root)
+      }
+    }
+  }
+
   options = file_changes.SaveOptions { mode: 0o666 }
   file_changes.save_many((edit batch) => {
     for sheet in sheets {
@@ -180,6 +214,21 @@ fn write_sheets(folder: io.Folder, root: Square, sheets: [Sheet]) {
 }
 
 fn remove_squares(folder: io.Folder, root: Square, squares: [Square]) {
+  // It removes these squares' files and no others, and then makes that last.
+  claim before io.Folder.remove(_, name, _) {
+    any square in squares { name == formats.name_of(square, root) }
+  }
+
+  claim if succeeds {
+    every square in squares {
+      any io.Folder.remove(_, name, _) returned _ { name == formats.name_of(square, root) }
+    }
+  }
+
+  claim if succeeds {
+    after io.Folder.remove(_, _, _) returned _ { io.Folder.sync returned _ }
+  }
+
   if squares.is_empty() { return }
   for square in squares { folder.remove(formats.name_of(square, root), durable: false) }
   folder.sync()
