@@ -325,6 +325,122 @@ test "another change after a crash keeps all or none of the interrupted one" wit
   })
 }
 
+// Leaves the folder as a crash in the command would: the change is in pending.txt, and the files of
+// the squares in `behind` are still as they were.
+fn interrupt(command: Str, pending: Str, behind: [Text]) {
+  earlier = behind.map(name => read_file("plot/{name}.txt"))
+  _ = grove(command)
+  for at, name in behind {
+    path = "plot/{name}.txt"
+    if earlier[at] is some(text) { write_file(path, text) } else { remove_file(path) }
+  }
+
+  write_pending(pending)
+}
+
+// Tries every crash in a command that has to finish an interrupted change too.
+fn check_second_crashes(command: Str, before: Str, after: Str) {
+  expect grove("list") == before
+  check_all_or_nothing("plot {command}", reads: ["plot list", "plot totals --within 0 0 5 5"])
+  expect grove("list") == after
+  expect read_file("plot/pending.txt") is none
+}
+
+fn alive_at(places: [Text]) -> Text {
+  var lines = ""
+  for at, place in places { lines.add("{at + 1} {place} alive\n") }
+  lines
+}
+
+test "recovering from an interrupted split survives any crash" with scenarios {
+  set_time_limit(120s)
+  with_register(three[..2], () => {
+    behind = each<List<Text>>(["square", "square-sw", "square-ne"], ["square"])
+    interrupt(three[2], "3 10 10 alive", behind)
+    listing = alive_at(["0.00 0.00", "5.12 5.12", "10.00 10.00"])
+    check_second_crashes("recover", listing, listing)
+    expect grove("squares") == four_squares and read_file("plot/square.txt") is none
+  })
+}
+
+test "recovering from an interrupted rejoin survives any crash" with scenarios {
+  set_time_limit(120s)
+  with_register(three + ["move 1 10 10"], () => {
+    interrupt("move 2 10 10", "2 10 10 alive", ["square-sw", "square-ne"])
+    listing = alive_at(["10.00 10.00", "10.00 10.00", "10.00 10.00"])
+    check_second_crashes("recover", listing, listing)
+    expect grove("squares") == one_square and read_file("plot/square-ne.txt") is none
+  })
+}
+
+// The moved seedling is in both squares' files, or in neither.
+test "a change after an interrupted move survives any crash" with scenarios {
+  set_time_limit(120s)
+  with_register(three, () => {
+    interrupt("move 2 1 1", "2 1 1 alive", [each("square-ne", "square-sw")])
+    check_second_crashes(
+      "move 3 9 1",
+      alive_at(["0.00 0.00", "1.00 1.00", "10.00 10.00"]),
+      alive_at(["0.00 0.00", "1.00 1.00", "9.00 1.00"]),
+    )
+  })
+}
+
+// The children that are left from before the rejoin are out of date, and take over again.
+test "a split after an interrupted rejoin survives any crash" with scenarios {
+  set_time_limit(120s)
+  with_register(three + ["move 1 10 10"], () => {
+    interrupt("move 2 10 10", "2 10 10 alive", ["square-sw", "square-nw", "square-ne"])
+    check_second_crashes(
+      "move 3 1 1",
+      alive_at(["10.00 10.00", "10.00 10.00", "10.00 10.00"]),
+      alive_at(["10.00 10.00", "10.00 10.00", "1.00 1.00"]),
+    )
+  })
+}
+
+// The parent that's left from before the split is out of date, and takes over again.
+test "a rejoin after an interrupted split survives any crash" with scenarios {
+  set_time_limit(120s)
+  with_register(["plant 1 1 1", "plant 2 1 1"], () => {
+    interrupt("plant 3 9 9", "3 9 9 alive", ["square"])
+    check_second_crashes(
+      "move 3 1 1",
+      alive_at(["1.00 1.00", "1.00 1.00", "9.00 9.00"]),
+      alive_at(["1.00 1.00", "1.00 1.00", "1.00 1.00"]),
+    )
+  })
+}
+
+test "setting an incomplete file aside survives any crash" with scenarios {
+  set_time_limit(120s)
+  with_register(three, () => {
+    listing = grove("list")
+    restore_parent()
+    (name, torn) = (each("square-ne.txt", "square.txt"), "square 5.1")
+    write_file("plot/{name}", torn)
+    write_file("plot/{name}.damaged", "earlier")
+
+    simulate(() => { _ = run_command("plot recover") })
+    expect run_command("plot list").stdout == listing
+    expect read_file("plot/{name}") == torn or read_file("plot/{name}.damaged-2") == torn
+
+    expect run_command("plot recover").exit_code == 0
+    power_loss()
+    expect grove("list") == listing and grove("squares") == four_squares
+    expect contents("{name}.damaged") == "earlier" and contents("{name}.damaged-2") == torn
+    expect read_file("plot/{name}.damaged-3") is none
+  })
+}
+
+test "two commands that find an interrupted change take turns" with scenarios {
+  set_time_limit(120s)
+  with_register(three[..2], () => {
+    interrupt(three[2], "3 10 10 alive", ["square", "square-ne"])
+    check_concurrent("plot recover", "plot {each("recover", "move 3 1 1", "list")}")
+  })
+}
+
 test "a register on a failing disk can still be read" with scenarios {
   with_register([], () => {
     write_pending("1 1 1 alive")
