@@ -473,30 +473,67 @@ test "two people can't start different registers in one folder" with scenarios {
   on_new_machine(() => check_concurrent("plot init 0 0 10 10", "plot init 1 1 5 5"))
 }
 
-// The model's land is 8 cm wide, so that seedlings often share a position or stand on a boundary.
-// It ends at 7 cm, and 8 is off it.
+// The model's land is a few centimeters wide, so that seedlings often share a position or stand on
+// a boundary. All of its numbers are in centimeters.
 type Centimeters = Int where 0 <= it <= 8
 type FewTags = Int where 0 <= it < 8
-data Spot { x: Centimeters, y: Centimeters }
-data Tree { spot: Spot, is_alive: Bool }
-type Action = plant(FewTags, Spot) | move(FewTags, Spot) | mark(FewTags, is_alive: Bool)
+type SmallCapacity = Int where 1 <= it <= 4
 
-fn Spot.text(self) -> Text { "0.0{@x} 0.0{@y}" }
-fn Spot.is_on_land(self) -> Bool { @x < 8 and @y < 8 }
+table Origin | west: Int      | south: Int {
+  zero       | 0              | 0
+  near_zero  | -3             | -5
+  utm        | 50_000_001     | 464_977_622
+  limits     | 99_999_999_991 | -100_000_000_000
+}
+
+data Land { origin: Origin, width: Centimeters, height: Centimeters, capacity: SmallCapacity }
+data Offset { east: Centimeters, north: Centimeters }
+data Spot { x: Int, y: Int }
+data Tree { spot: Spot, is_alive: Bool }
+type Action = plant(FewTags, Offset) | move(FewTags, Offset) | mark(FewTags, is_alive: Bool)
+
+fn meters(centimeters: Int) -> Text {
+  sign = if centimeters < 0 { "-" } else { "" }
+  "{sign}{centimeters.abs() / 100}.{(centimeters.abs() % 100).zero_pad(2)}"
+}
+
+fn Spot.text(self) -> Text { "{meters(@x)} {meters(@y)}" }
+
+// Returns a spot that's on the land, or a centimeter off it.
+fn Land.spot(self, offset: Offset) -> Spot {
+  Spot {
+    x: @origin.west + offset.east % (@width + 2),
+    y: @origin.south + offset.north % (@height + 2),
+  }
+}
+
+fn Land.southwest(self) -> Spot { Spot { x: @origin.west, y: @origin.south } }
+
+fn Land.northeast(self) -> Spot {
+  Spot { x: @origin.west + @width, y: @origin.south + @height }
+}
+
+fn Land.has(self, spot: Spot) -> Bool { spot.is_between(@southwest(), @northeast()) }
+
+fn Spot.is_between(self, a: Spot, b: Spot) -> Bool {
+  min(a.x, b.x) <= @x <= max(a.x, b.x) and min(a.y, b.y) <= @y <= max(a.y, b.y)
+}
 
 fn status_word(is_alive: Bool) -> Str {
   if is_alive { "alive" } else { "dead" }
 }
 
 // Takes the action in the model, and returns its command and whether that should succeed.
-fn act(edit trees: Map<Int, Tree>, action: Action) -> (Text, Bool) {
+fn act(land: Land, edit trees: Map<Int, Tree>, action: Action) -> (Text, Bool) {
   match action {
-    :plant(tag, spot) => {
-      if spot.is_on_land() and not trees.has(tag) { trees[tag] = Tree { spot, is_alive: true } }
+    :plant(tag, offset) => {
+      spot = land.spot(offset)
+      if land.has(spot) and not trees.has(tag) { trees[tag] = Tree { spot, is_alive: true } }
       ("plant {tag} {spot.text()}", trees.get(tag)?.spot == spot)
     }
-    :move(tag, spot) => {
-      is_allowed = trees.has(tag) and spot.is_on_land()
+    :move(tag, offset) => {
+      spot = land.spot(offset)
+      is_allowed = trees.has(tag) and land.has(spot)
       if is_allowed { trees[tag].spot = spot }
       ("move {tag} {spot.text()}", is_allowed)
     }
@@ -519,48 +556,87 @@ fn model_lines(trees: Map<Int, Tree>, is_wanted: fn(Spot) -> Bool) -> Text {
   lines
 }
 
-// Checks that the active squares add up to the land, and that each one's file has just its trees.
-fn check_files(trees: Map<Int, Tree>) {
-  var area = 0
-  for line in grove("squares").lines() {
+// Checks that the active squares add up to the first one, that each one's file has just its trees,
+// and that there are no other squares' files.
+fn check_files(land: Land, trees: Map<Int, Tree>) {
+  var area = 0, listed = 0
+  squares = grove("squares")
+  for line in squares.lines() {
     [name, ..] = line.words().list() else panic("a line names a file")
     numbers = line.words().list()[1..].filter_map(word => word.replace(".", "").to_int())
     [west, south, side, count] = numbers else panic("a square has four numbers")
-    expected =
-      model_lines(trees, spot => west <= spot.x < west + side and south <= spot.y < south + side)
+    (southwest, northeast) =
+      (Spot { x: west, y: south }, Spot { x: west + side - 1, y: south + side - 1 })
+    expected = model_lines(trees, spot => spot.is_between(southwest, northeast))
     saved = contents(name)
     expect saved.lines()[1..saved.lines().size - 1] == expected.lines()
     expect count == expected.lines().size
+
+    spots =
+      trees.values().map(tree => tree.spot).filter(spot => spot.is_between(southwest, northeast))
+    expect count <= land.capacity or spots.all(spot => spot == spots[0])
     area += side * side
+    listed += count
   }
 
-  expect area == 64
+  first_side = [1, 2, 4, 8, 16].first_where(side => side > max(land.width, land.height))
+    else panic("the land is at most 8 cm wide")
+  expect area == first_side * first_side and listed == trees.size
+  expect scenarios.count_files_containing("square ") == squares.lines().size
+}
+
+fn check_search(trees: Map<Int, Tree>, a: Spot, b: Spot) {
+  inside = model_lines(trees, spot => spot.is_between(a, b))
+  expect grove("list --within {a.text()} {b.text()}") == inside
+  (alive, dead) = (inside.count("alive"), inside.count("dead"))
+  expect grove("totals --within {a.text()} {b.text()}")
+    .starts_with("{alive + dead} planted, {alive} alive, {dead} dead")
+}
+
+fn check_against_model(land: Land, first: [Offset], actions: [Action], a: Offset, b: Offset) {
+  on_new_machine(() => {
+    _ = grove("init {land.southwest().text()} {land.northeast().text()} --capacity {land.capacity}")
+    var trees = Map<Int, Tree>(), steps = List<Action>()
+    for tag, offset in first { steps.push(:plant(tag, offset)) }
+    for action in steps + actions {
+      (command, is_allowed) = act(land, edit trees, action)
+      expect run_command("plot {command}").exit_code == if is_allowed { 0 } else { 1 }
+      check_files(land, trees)
+    }
+
+    check_search(trees, land.spot(a), land.spot(b))
+
+    // These rectangles have a tree on a corner, which may be all of its square that they touch.
+    for _, tree in trees {
+      check_search(trees, tree.spot, land.southwest())
+      check_search(trees, tree.spot, land.northeast())
+    }
+  })
 }
 
 test "the commands agree with a plain map" (
-  first: [Spot; 4],
+  first: [Offset; 4],
   actions: List<Action>,
-  a: Spot,
-  b: Spot,
+  a: Offset,
+  b: Offset,
 ) with scenarios {
   set_time_limit(120s)
-  on_new_machine(() => {
-    _ = grove("init 0 0 0.07 0.07 --capacity 2")
-    var trees = Map<Int, Tree>(), steps = List<Action>()
-    for tag, spot in first { steps.push(:plant(tag, spot)) }
-    for action in steps + actions {
-      (command, is_allowed) = act(edit trees, action)
-      expect run_command("plot {command}").exit_code == if is_allowed { 0 } else { 1 }
-      check_files(trees)
-    }
+  check_against_model(
+    Land { origin: :zero, width: 7, height: 7, capacity: 2 },
+    first,
+    actions,
+    a,
+    b,
+  )
+}
 
-    inside = model_lines(trees, spot => {
-      min(a.x, b.x) <= spot.x <= max(a.x, b.x) and min(a.y, b.y) <= spot.y <= max(a.y, b.y)
-    })
-
-    expect grove("list --within {a.text()} {b.text()}") == inside
-    (alive, dead) = (inside.count("alive"), inside.count("dead"))
-    expect grove("totals --within {a.text()} {b.text()}")
-      .starts_with("{alive + dead} planted, {alive} alive, {dead} dead")
-  })
+test "the commands agree with a plain map on any land, with any capacity" (
+  land: Land,
+  first: [Offset; 8],
+  actions: List<Action>,
+  a: Offset,
+  b: Offset,
+) with scenarios {
+  set_time_limit(120s)
+  check_against_model(land, first, actions, a, b)
 }
