@@ -42,6 +42,28 @@ test "any seedlings and settings read back" (seedlings: List<Seedling>, settings
   expect parse_settings(settings_text(settings)) == settings
 }
 
+test "complete settings are refused if a line is wrong or missing" {
+  lines = each(
+    "land 0 0 1 1\n",
+    "land 0 0 1\ncapacity 1\n",
+    "land 0 0 1 1\nlimit 1\n",
+    "land 0 0 1 1\ncapacity 0\n",
+  )
+  expect parse_settings(sealed(settings_heading, lines)) fails Damage {
+    problem: "it should give the land and the capacity",
+    ..,
+  }
+}
+
+// The proofs about a plan take this for granted.
+test "any square's file reads back" (land: Rectangle, seedlings: List<Seedling>) {
+  square = Square.around(each(land, geometry.everywhere))
+  inside = seedlings.filter(seedling => square.holds(seedling.position))
+  text = sheet_text(Sheet { square, seedlings: inside })
+  expect is_complete(text)
+  expect parse_sheet("f", square, text) == inside.sorted_by(seedling => seedling.tag)
+}
+
 test "a square is found by its name" (corners: List<Corner>) {
   var square = root
   for corner in corners.first_items(17) { square = square.quarter(corner) }

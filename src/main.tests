@@ -204,6 +204,35 @@ test "a damaged square stops every change, but not totals elsewhere" with scenar
   })
 }
 
+test "a missing square stops every command, and isn't made again" with scenarios {
+  with_register(three, () => {
+    remove_file("plot/square-se.txt")
+    command = each("plant 4 1 1", "recover", "list", "show 1", "squares", "totals --within 0 0 1 1")
+    expect_error(command, 4, "square-se.txt: it's missing")
+    expect read_file("plot/square-se.txt") is none
+  })
+}
+
+test "a damaged pending.txt or register.txt stops everything, and is left alone" with scenarios {
+  with_register(three, () => {
+    write_pending("2 1 1 alive")
+    name = each("pending.txt", "register.txt")
+    torn = contents(name).first_bytes(each(0, 24))
+    write_file("plot/{name}", torn)
+    command = each("plant 4 1 1", "recover", "list", "totals --within 9 9 10 10")
+    expect_error(command, 4, "{name}: it's cut short")
+    expect contents(name) == torn
+  })
+}
+
+test "init doesn't write over a damaged register.txt" with scenarios {
+  with_register(three, () => {
+    write_file("plot/register.txt", "")
+    expect_error("init 0 0 10 10 --capacity 2", 4, "register.txt: it's cut short")
+    expect contents("register.txt") == ""
+  })
+}
+
 test "a square that's beyond every position is read and removed like any other" with scenarios {
   on_new_machine(() => {
     _ = grove("init 999999999.95 0 1000000000 0 --capacity 1")
