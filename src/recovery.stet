@@ -185,7 +185,6 @@ fn add_new(edit register: Register, seedlings: [Seedling], overridden: Set<Tag>,
   }
 
   for at, seedling in seedlings {
-    invariant register.land == old register.land
     invariant every each: Seedling {
       register.has(each)
         == ((old register).has(each)

@@ -100,6 +100,4 @@ pub proof fn values_are_listed_once(register: Register, seedlings: [Seedling]) {
   claim every each: Seedling {
     seedlings.count_of(each) == if register.has(each) { 1 } else { 0 }
   }
-
-  prove seedlings.all_distinct(each => each.tag)
 }

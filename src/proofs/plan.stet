@@ -73,14 +73,8 @@ proof fn the_rest_is_unchanged(
   claim not found.contents.overrides(seedling.tag)
   claim changed.has(seedling) == found.register.has(seedling)
 
-  prove every each in plan.pending { now.pending.has(each) and each.tag != seedling.tag }
-  prove every each in found.contents.pending {
-    found.register.has(each) and changed.by_tag.has(each.tag)
-  }
-
   if changed.by_tag.get(seedling.tag) is some(latest) {
     prove changed.has(latest) and not plan.pending.has(latest)
-    prove not is_pending(latest, found, changed)
   }
 }
 
@@ -96,9 +90,7 @@ proof fn the_land_stays_covered(
 
   claim takeover.is_complete(found.root, now.complete)
 
-  if plan.is_written(now) {
-    prove every sheet in sheets { now.complete.has(sheet.square) }
-  } else {
+  if not plan.is_written(now) {
     takeover.more_files_complete_it(found.root, found.contents.complete, now.complete)
   }
 }
@@ -116,12 +108,6 @@ proof fn each_file_is_old_or_exact(
   require now.sheets.get(square) == seedlings
 
   claim found.contents.sheets.get(square) == seedlings or is_exact(square, seedlings, changed)
-
-  if plan.write.first_where(sheet => now.has_saved(sheet) and sheet.square == square)
-      is some(sheet) {
-    prove is_exact(square, sheet.seedlings, changed)
-    prove every each: Seedling { seedlings.count_of(each) == sheet.seedlings.count_of(each) }
-  }
 }
 
 proof fn no_seedling_is_made_up(
@@ -137,15 +123,12 @@ proof fn no_seedling_is_made_up(
 
   claim changed.has(seedling)
 
-  if now.pending.has(seedling) {
-    prove plan.pending.has(seedling)
-  } else {
+  if not now.pending.has(seedling) {
     the_rest_is_unchanged(plan, sheets, found, changed, now, seedling)
     prove every square, seedlings in now.sheets {
       if seedlings.has(seedling) { changed.has(seedling) }
     } by {
       each_file_is_old_or_exact(plan, sheets, found, changed, now, square, seedlings)
-      prove if found.contents.sheets.get(square) == seedlings { found.contents.records(seedling) }
     }
   }
 }
@@ -166,14 +149,6 @@ proof fn written_sheets_are_exact(
     and is_exact(sheet.square, seedlings, changed)
 
   prove now.sheets.has(sheet.square)
-
-  if now.sheets.get(sheet.square) is some(seedlings) {
-    each_file_is_old_or_exact(plan, sheets, found, changed, now, sheet.square, seedlings)
-    prove is_exact(sheet.square, sheet.seedlings, changed)
-    if plan.write.has(sheet) {
-      prove every each: Seedling { seedlings.count_of(each) == sheet.seedlings.count_of(each) }
-    }
-  }
 }
 
 proof fn no_seedling_is_lost(
@@ -191,21 +166,18 @@ proof fn no_seedling_is_lost(
 
   prove every each in now.pending { plan.pending.has(each) and changed.has(each) }
 
+  // pending.txt has it, or else a new file does, or else an old one that can't have been removed.
   if now.overrides(seedling.tag) {
     prove now.pending.has(seedling)
   } else if plan.is_written(now) {
-    prove found.root.holds(seedling.position)
     if sheets.first_where(sheet => sheet.square.holds(seedling.position)) is some(sheet) {
       written_sheets_are_exact(plan, sheets, found, changed, now, sheet)
-      prove now.lists(sheet.square, seedling)
     }
   } else {
-    the_rest_is_unchanged(plan, sheets, found, changed, now, seedling)
     prove found.contents.records(seedling)
     prove every square, listed in found.contents.sheets {
       if listed.has(seedling) { now.lists(square, seedling) }
     } by {
-      prove square.holds(seedling.position) and now.sheets.has(square)
       if now.sheets.get(square) is some(seedlings) {
         each_file_is_old_or_exact(plan, sheets, found, changed, now, square, seedlings)
       }
@@ -238,8 +210,6 @@ proof fn each_file_agrees(
       } by {
         the_rest_is_unchanged(plan, sheets, found, changed, now, each)
         prove changed.has(each) == found.contents.records(each)
-        prove if changed.has(each) { found.contents.lists_rightly(square, each) }
-        prove if not changed.has(each) { not seedlings.has(each) }
       }
     }
   }
@@ -271,13 +241,9 @@ proof fn is_safe_underway(
 
   if found.contents.is_consistent(changed.land) {
     the_land_stays_covered(plan, sheets, found, changed, now)
-    permutation_distinct(now.pending, plan.pending, each => each.tag)
-    prove every each in now.pending { plan.pending.has(each) }
     prove every square in now.complete { agrees(now, square, changed) } by {
       each_file_agrees(plan, sheets, found, changed, now, square)
     }
-
-    agreeing_files_give(now, changed)
   }
 }
 
@@ -294,7 +260,6 @@ proof fn is_safe_when_done(
 
   the_land_stays_covered(plan, sheets, found, changed, now)
   prove every square in now.complete { agrees(now, square, changed) } by {
-    prove any sheet in sheets { sheet.square == square }
     if sheets.first_where(sheet => sheet.square == square) is some(sheet) {
       written_sheets_are_exact(plan, sheets, found, changed, now, sheet)
     }

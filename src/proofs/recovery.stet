@@ -30,7 +30,6 @@ proof fn is_listed_first_here(
   claim every earlier in 0..at { not contents.lists(active[earlier], seedling) }
 
   is_listed_where_it_stands(contents, land, active[at], seedling)
-  prove active.count(each => each.holds(seedling.position)) <= 1
   prove every earlier in 0..at { not active[earlier].holds(seedling.position) }
   prove every earlier in 0..at { not contents.lists(active[earlier], seedling) } by {
     is_listed_where_it_stands(contents, land, active[earlier], seedling)
@@ -62,16 +61,6 @@ proof fn next_sheet_fits(
     is_listed_where_it_stands(contents, register.land, active[at], each)
     is_listed_first_here(contents, register.land, active, at, each)
   }
-
-  prove every each in seedlings {
-    if not overridden.has(each.tag) { not register.by_tag.has(each.tag) }
-  }
-
-  prove every i, each in seedlings {
-    every j in 0..i {
-      if not overridden.has(each.tag) { seedlings[j] != each }
-    }
-  }
 }
 
 // Whatever a leftover file says, the active square that holds the seedling says too.
@@ -88,7 +77,6 @@ proof fn leftovers_add_nothing(
 
   claim register.has(seedling)
 
-  prove Square.around(register.land).holds(seedling.position)
   prove active.count(each => each.holds(seedling.position)) == 1
 
   if not contents.overrides(seedling.tag)

@@ -42,14 +42,6 @@ proof fn a_search_parses_a_part(
     } by {
       prove seen.sheet(square, root) == all.sheet(square, root)
     }
-
-    prove every square in all.listed {
-      if not wanted.has(square) { are_apart(all.listed) and not square.overlaps(area) }
-    }
-
-    prove every square in all.listed {
-      if not wanted.has(square) { may_skip(square, partial, area) }
-    }
   }
 }
 
@@ -63,13 +55,6 @@ proof fn a_part_records_the_same(
 
   claim if partial.records(seedling) { whole.records(seedling) }
   claim if whole.records(seedling) and area.holds(seedling.position) { partial.records(seedling) }
-
-  prove every square, seedlings in partial.sheets { whole.sheets.get(square) == seedlings }
-  prove every square, seedlings in whole.sheets {
-    if seedlings.has(seedling) and area.holds(seedling.position) {
-      partial.sheets.get(square) == seedlings
-    }
-  }
 }
 
 proof fn a_part_is_consistent(
@@ -85,12 +70,8 @@ proof fn a_part_is_consistent(
   takeover.more_files_complete_it(Square.around(land), whole.complete, partial.complete)
   prove every each: Seedling {
     if partial.records(each) { whole.records(each) }
-  } by {
-    a_part_records_the_same(partial, whole, area, each)
   }
 
-  prove partial.could_be_a_register(land)
-  prove partial.are_in_their_squares()
   prove every square in partial.complete {
     every each: Seedling {
       if partial.records(each) and not partial.overrides(each.tag) {
