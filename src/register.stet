@@ -40,9 +40,10 @@ pub fn Register.within(self, area: Rectangle) -> List<Seedling> {
     result.count_of(each) == if @has(each) and area.holds(each.position) { 1 } else { 0 }
   }
 
-  seedlings = @by_tag.values()
+  var seedlings = @by_tag.values()
   proof values_are_listed_once(self, seedlings)
-  seedlings.filter(each => area.holds(each.position))
+  seedlings.retain(each => area.holds(each.position))
+  seedlings
 }
 
 pub fn Register.find(self, tag: Tag) -> Seedling {
