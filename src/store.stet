@@ -80,7 +80,11 @@ pub fn change<E>(path: Path, make_change: fn(edit Register) fails E) {
 
   // It carries out the plan for what it found, and doesn't succeed until that's done.
   claim before commit(_, root, plan) {
-    last load returned found and root == found.root and last Plan.new returned made and plan == made
+    last load returned found
+      and root == found.root
+      and last Plan.new(_, from, _) returned made
+      and identical(from, found)
+      and plan == made
   }
 
   claim if succeeds { commit returned _ }
@@ -166,9 +170,16 @@ fn commit(folder: io.Folder, root: Square, plan: Plan) {
     write_sheets(sheets: plan.write) returned _ and file_changes.save_many returned _
   }
 
+  // It writes and removes only what was planned, and nothing once the record has gone.
+  claim before write_sheets(_, _, sheets) { sheets == plan.write and not remove_pending called }
+  claim before remove_squares(_, _, squares) {
+    squares == plan.remove and not remove_pending called
+  }
+
+  claim never uses io.Folder.remove except [remove_squares, remove_pending]
+
   // The record of the change is the last to go.
   claim before remove_pending(_) { remove_squares(squares: plan.remove) returned _ }
-
   claim if succeeds { remove_pending returned _ }
 
   // A run that was killed may have left names that a power cut would still undo.
@@ -234,4 +245,9 @@ fn remove_squares(folder: io.Folder, root: Square, squares: [Square]) {
   folder.sync()
 }
 
-fn remove_pending(folder: io.Folder) { folder.remove(formats.pending_name) }
+fn remove_pending(folder: io.Folder) {
+  claim before io.Folder.remove(_, name, durable) { name == formats.pending_name and durable }
+  claim if succeeds { io.Folder.remove returned _ }
+
+  folder.remove(formats.pending_name)
+}
