@@ -39,5 +39,6 @@
 - A damaged square stops every change. A search of a rectangle that doesn't touch it still works.
 - An incomplete file whose land is covered by its parent or its children gets a warning, and the next
   change renames it to NAME.damaged. If that's taken, it uses NAME.damaged-2, and so on.
-- `init` can be repeated with the same settings, and restores a lost register.txt.
+- `init` can be repeated with the same settings, and restores a lost register.txt. It doesn't start
+  afresh in a folder that has pending.txt, or any square but an empty first one.
 - Other files in the folder are ignored.

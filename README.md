@@ -48,30 +48,64 @@ backup, replace the whole folder.
 
 ## What's proved
 
+The proofs are about the seedlings that each file holds. They stop at the text of the files, and at
+what the disk does with it.
+
+**Squares** (src/layout.stet, src/takeover.stet)
 - The squares that are chosen by splitting and rejoining leave no gap and don't overlap. Each
   seedling is given to just the one that it stands in, even on a boundary, and no total changes in
   any rectangle.
 - Splitting always ends, and a square whose seedlings all share one position isn't split.
-- Whichever files are complete, children take over exactly when all four are, and each position is
-  in exactly one active square, or else recovery finds none and stops. A child is also complete if
-  its own four children are.
+- Whichever files are complete, each position is in exactly one active square, or else they leave a
+  gap and recovery stops. At every depth, a square isn't active if its four children are complete,
+  and nothing inside it is active unless they are. A child is also complete if its own four are.
+
+**Recovery** (src/recovery.stet)
+- If recovery succeeds, the register has each seedling of pending.txt, each other one of every
+  complete file that was read, and no more.
+- It doesn't refuse files that are *consistent*. That means that they can be parsed and cover the
+  land, that each tag has one seedling, which is on the land, and that each seedling is once in
+  pending.txt, or else once in every complete file whose square it stands in.
+
+**Changes and crashes** (src/register.stet, src/plan.stet, src/store.stet)
 - Planting, moving or marking a seedling in memory changes that one as asked, and no other.
+- The files that a change plans to leave are the chosen squares with their seedlings, and no others.
+  They hold the changed register without pending.txt.
+- Suppose that a change stops after saving pending.txt, with any of its new squares written, and if
+  all are, any of the old ones removed. Then the files hold exactly the changed register.
+- Those files are consistent if the earlier ones were, and an empty register's are. So recovery
+  returns the changed register, however many changes in a row are interrupted. If an older file has
+  been put back by hand, a crash in the next change may end in a report that files disagree.
+- A change takes the lock before it reads the squares. It writes no square until pending.txt has
+  been saved, if there's anything to record, and incomplete files have been set aside. It removes no
+  square until the step that writes the new ones has succeeded, and then just those that it planned
+  to. It removes pending.txt after that, and doesn't succeed until it has.
+
+**Searches** (src/search.stet, src/seedling.stet)
+- If a search and a reading of every square both succeed, they find the same seedlings in the
+  rectangle. Skipping squares never makes consistent files look inconsistent.
 - The totals of a list of seedlings count each one in the rectangle once.
-- A change writes no square until pending.txt has been saved, and removes no file until the step
-  that writes the new squares has succeeded.
 
 ## What's only tested
 
-- That those steps together survive a kill, a power cut or a failing disk. That's simulated at the
-  file operations of splits, rejoins and moves, and the built program is also killed as it runs.
-- That simultaneous commands take turns.
-- Reading and writing the files, telling whether one is complete, applying pending.txt, choosing
-  which files to read, write and remove, and what's printed. These are also compared with a plain
-  model, and run on a million seedlings.
+- That a kill, a power cut or a failing disk leaves the folder as it was, or in one of the states
+  above. That's simulated at the file operations of splits, rejoins and moves, of a `recover` or a
+  change that follows a crash, and of setting a file aside. The built program is also killed as it
+  runs.
+- That the lock is held to the end, so that simultaneous commands take turns.
+- The names and the text of the files: that what's written reads back, and that a damaged file is
+  seen to be incomplete.
+- `init`, how an import applies its lines, and the command line and what's printed.
 - The exact point at which a square splits or rejoins.
 
-Whenever files are read, it's checked that they're complete, that no tag is used twice, and that a
-complete file that's no longer active says nothing that the active ones don't.
+Planting, moving, marking and searching are also compared with a plain model, on small lands of
+different shapes, places and capacities, and the commands are run on a million seedlings.
+
+## What's checked as it runs
+
+Whenever files are read, it's checked that they're complete, that each seedling is in its square and
+on the land, that no tag is used twice, and that a complete file that's no longer active says
+nothing that the active ones don't. The proof about recovery relies on these checks.
 
 All of this needs a file system with a journal, such as ext4. On FAT or exFAT, a power cut can lose
 a file that's being replaced.
