@@ -213,6 +213,21 @@ test "a missing square stops every command, and isn't made again" with scenarios
   })
 }
 
+test "four damaged children aren't reported as a missing parent" with scenarios {
+  with_register(three, () => {
+    for corner in ["sw", "se", "nw", "ne"] { write_file("plot/square-{corner}.txt", "") }
+    expect_error("list", 4, "square-sw.txt: it's cut short")
+  })
+}
+
+test "a damaged parent isn't reported as the missing child of an unfinished split" with scenarios {
+  with_register(three, () => {
+    remove_file("plot/square-ne.txt")
+    write_file("plot/square.txt", "")
+    expect_error("list", 4, "square.txt: it's cut short")
+  })
+}
+
 test "a damaged pending.txt or register.txt stops everything, and is left alone" with scenarios {
   with_register(three, () => {
     write_pending("2 1 1 alive")
