@@ -77,3 +77,50 @@ test "files that contradict each other are reported" {
     ..,
   }
 }
+
+type FileState = absent | whole | damaged
+
+// The first square, its children, and the children of one of those.
+fn family(elder: Corner) -> List<Square> {
+  [root]
+    + Corner.all.map(corner => root.quarter(corner))
+    + Corner.all.map(corner => root.quarter(elder).quarter(corner))
+}
+
+fn files_in(states: Map<Square, FileState>) -> Files {
+  present = states.keys().filter(square => states[square] != :absent)
+  var files = files_of(present.map(square => Sheet { square, seedlings: [] }))
+  for square in present {
+    if states[square] == :damaged { files.contents[square].truncate(9) }
+  }
+
+  files
+}
+
+fn check_report(states: Map<Square, FileState>) {
+  _ = recover(settings, files_in(states)) catch damage {
+    named = formats.square_named(damage.file, root) else panic("a report names a square")
+    expect states[named] != :whole
+    expect damage.problem
+      == if states[named] == :absent { "it's missing" } else { "it's cut short" }
+
+    for square, state in states {
+      // Nobody is sent to mend a file that isn't needed.
+      if square.encloses(named) { expect state != :whole }
+
+      // Nobody is sent to look for a file while another may have its seedlings.
+      if states[named] == :absent and (square.encloses(named) or named.encloses(square)) {
+        expect state == :absent
+      }
+    }
+  }
+}
+
+test "whichever files are damaged or absent, the report names one that needs mending" {
+  squares = family(each(Corner.all))
+  for combination in 0..3.pow(squares.size) {
+    var states = Map<Square, FileState>()
+    for at, square in squares { states[square] = FileState.all[combination / 3.pow(at) % 3] }
+    check_report(states)
+  }
+}
