@@ -118,7 +118,7 @@ fn parse_sheets(root: Square, files: Files) -> Map<Square, List<Seedling>> {
 
 // Explains why the complete files don't cover the land.
 fn gap(root: Square, complete: Set<Square>, files: Files) -> Damage {
-  square = takeover.missing_square(root, complete)
+  square = takeover.needed_square(root, complete, files.listed)
   file = formats.name_of(square, root)
   bytes = files.contents.get(square) else return Damage { file, problem: "it's missing" }
   _ = formats.parse_sheet(file, square, bytes) catch damage { return damage }

@@ -68,12 +68,14 @@ pub fn active_squares(square: Square, files: Set<Square>) -> List<Square>? {
   if files.has(square) { [square] } else { none }
 }
 
-// Returns a square whose file is needed to complete `square`.
-pub fn missing_square(square: Square, files: Set<Square>) -> Square {
-  if not files.any(file => square.encloses(file)) { return square }
+// Returns a square whose file is needed to complete `square`. `listed` also has the squares whose
+// files are damaged. Those may hold the seedlings, so they're named before one that has no file.
+pub fn needed_square(square: Square, files: Set<Square>, listed: [Square]) -> Square {
+  if not listed.any(file => file != square and square.encloses(file)) { return square }
   corner = Corner.all.first_where(each => active_squares(square.quarter(each), files) is none)
     else panic("an incomplete square has an incomplete child")
-  missing_square(square.quarter(corner), files)
+  inner = needed_square(square.quarter(corner), files, listed)
+  if listed.has(square) and not listed.has(inner) { square } else { inner }
 }
 
 pub proof fn more_files_complete_it(square: Square, files: Set<Square>, more: Set<Square>) {

@@ -30,6 +30,6 @@ test "without the parent, a missing child is named" {
   lost = leaves[each(0..7)]
   files = Set.of(leaves.filter(leaf => leaf != lost))
   expect active_squares(root, files) is none
-  expect missing_square(root, files) == lost
-  expect missing_square(root, Set()) == root
+  expect needed_square(root, files, files.keys()) == lost
+  expect needed_square(root, Set(), []) == root
 }
