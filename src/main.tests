@@ -267,7 +267,7 @@ test "a square that's beyond every position is read and removed like any other" 
 test "init restores lost settings, and doesn't write over the squares" with scenarios {
   with_register(["plant 1 1 1"], () => {
     remove_file("plot/register.txt")
-    expect_error("list", 1, "there's no register in that folder; start one with init")
+    expect_error("list", 4, "register.txt: it's missing; restore it with the same init as before")
     expect_error("init 1 1 5 5", 4, "square.txt: it should begin with `square 1.00 1.00 5.12`")
     _ = grove("init 0 0 10 10")
     expect grove("list") == "1 1.00 1.00 alive\n"
