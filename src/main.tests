@@ -240,6 +240,48 @@ test "a damaged pending.txt or register.txt stops everything, and is left alone"
   })
 }
 
+test "whichever file is lost or emptied, a command names it and leaves it so" with scenarios {
+  with_register(each<List<Text>>(three[..1], three), () => {
+    squares = grove("squares").lines().map(line => Text(line.cut(' ').0))
+    names = squares + ["register.txt"]
+    name = names[each(0..names.size)]
+    left = each<Text?>(none, "")
+    if left is some(text) { write_file("plot/{name}", text) } else { remove_file("plot/{name}") }
+
+    for command in Sample.all {
+      outcome = run_command("plot {command.line}")
+      expect outcome.exit_code == 4 and outcome.stdout == ""
+      expect outcome.stderr.starts_with("grove: {name}: it's ")
+      expect read_file("plot/{name}") == left
+    }
+  })
+}
+
+// One of each command that needs a register.
+table Sample | line: Str {
+  plant      | "plant 4 1 1"
+  mark       | "mark 1 dead"
+  move       | "move 1 9 1"
+  import     | "import"
+  show       | "show 1"
+  list       | "list"
+  totals     | "totals"
+  squares    | "squares"
+  recover    | "recover"
+}
+
+test "a folder whose init never finished has no register" with scenarios {
+  with_register([], () => {
+    remove_file("plot/register.txt")
+    if each(false, true) { remove_file("plot/square.txt") }
+    expect_error(
+      each(Sample.all).line,
+      1,
+      "there's no register in that folder; start one with init",
+    )
+  })
+}
+
 test "init doesn't write over a damaged register.txt" with scenarios {
   with_register(three, () => {
     write_file("plot/register.txt", "")
