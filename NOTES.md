@@ -39,6 +39,8 @@
 - A damaged square stops every change. A search of a rectangle that doesn't touch it still works.
 - An incomplete file whose land is covered by its parent or its children gets a warning, and the next
   change renames it to NAME.damaged. If that's taken, it uses NAME.damaged-2, and so on.
-- `init` can be repeated with the same settings, and restores a lost register.txt. It doesn't start
-  afresh in a folder that has pending.txt, or any square but an empty first one.
+- `init` can be repeated with the same settings. It doesn't start afresh in a folder that has
+  pending.txt, or any square but an empty first one. If such a folder has no register.txt, the other
+  commands report that as missing, and `init` restores it. It takes the land and the capacity on
+  trust, as long as the squares and their seedlings fit.
 - Other files in the folder are ignored.

@@ -2,7 +2,7 @@
 // register that exists.
 import file_changes
 import io
-import ./formats { Settings }
+import ./formats { Damage, Settings }
 import ./geometry { Rectangle, Square }
 import ./layout { Sheet }
 import ./plan { Plan }
@@ -106,8 +106,10 @@ fn read_if_present(folder: io.Folder, name: Str) -> List<u8>? {
 }
 
 fn read_settings(folder: io.Folder) -> Settings {
-  bytes = read_if_present(folder, formats.settings_name) else fail Problem.no_register
-  formats.parse_settings(bytes)
+  file = formats.settings_name
+  if read_if_present(folder, file) is some(bytes) { return formats.parse_settings(bytes) }
+  if is_unused(folder) { fail Problem.no_register }
+  fail Damage { file, problem: "it's missing; restore it with the same init as before" }
 }
 
 fn list_squares(folder: io.Folder, root: Square) -> List<Square> {
