@@ -411,6 +411,20 @@ test "another change after a crash keeps all or none of the interrupted one" wit
   })
 }
 
+test "a seedling that a refusal says is planted survives a power cut" with scenarios {
+  with_register([], () => {
+    simulate(() => { _ = run_command("plot plant 1 1 1") })
+    outcome = run_command("plot plant 1 2 2")
+    power_loss()
+    if outcome.exit_code == 0 {
+      expect grove("list") == "1 2.00 2.00 alive\n"
+    } else {
+      expect outcome.stderr == "grove: seedling 1 is already planted at 1.00 1.00\n"
+      expect grove("list") == "1 1.00 1.00 alive\n"
+    }
+  })
+}
+
 // Leaves the folder as a crash in the command would: the change is in pending.txt, and the files of
 // the squares in `behind` are still as they were.
 fn interrupt(command: Str, pending: Str, behind: [Text]) {
