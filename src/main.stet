@@ -22,6 +22,9 @@ claim never uses files except [
   store.commit,
 ]
 
+// And nothing works out the register from them in any other way.
+claim never uses recovery.recover except [store.load]
+
 // Keeps a register of seedlings in FOLDER, as one text file for each map square. X and Y are
 // meters east and north.
 data Options { folder: cli.File, command: Command }

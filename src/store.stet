@@ -119,6 +119,9 @@ fn list_squares(folder: io.Folder, root: Square) -> List<Square> {
 fn load(folder: io.Folder, settings: Settings, area: Rectangle) -> Recovered {
   claim if succeeds and area == geometry.everywhere { result.contents.was_all_read() }
 
+  // No command learns of an interrupted change without trying to make it last.
+  claim if succeeds and not result.contents.pending.is_empty() { io.Folder.sync called }
+
   // It reads all of the squares that a search of the area has to.
   claim before recovery.recover(_, files) {
     every square: Square {
