@@ -21,8 +21,9 @@ pub fn create(path: Path, settings: Settings) {
   _lock = folder.lock()
   if read_if_present(folder, formats.settings_name) is some(bytes) {
     existing = formats.parse_settings(bytes)
+    folder.sync()
     if existing != settings { fail Problem.other_settings(existing) }
-    return folder.sync()
+    return
   }
 
   root = settings.root()
@@ -56,17 +57,7 @@ pub fn read(path: Path, area: Rectangle = geometry.everywhere) -> Recovered {
 
   folder = io.Folder.open_to_read(path)
   _lock = folder.lock(shared: true)
-  found = load(folder, read_settings(folder), area)
-
-  // Someone who sees an interrupted change won't repeat it, so a power cut mustn't undo it now. On
-  // a failing disk, it's better to warn than to keep them from reading the register.
-  if not found.contents.pending.is_empty() {
-    folder.sync() catch e {
-      io.print_error("grove: {e.unquoted()}; a power cut may still undo the latest change")
-    }
-  }
-
-  found
+  load(folder, read_settings(folder), area)
 }
 
 pub fn seedlings_within(path: Path, area: Rectangle) -> List<Seedling> {
@@ -144,6 +135,15 @@ fn load(folder: io.Folder, settings: Settings, area: Rectangle) -> Recovered {
   found = recovery.recover(settings, Files { listed, contents, pending })
   for square in found.incomplete {
     io.print_error("grove: {formats.name_of(square, root)} is incomplete, so it doesn't count")
+  }
+
+  // Someone who sees an interrupted change won't repeat it, even if they only see it in a refusal.
+  // So a power cut mustn't undo it now. On a failing disk, it's better to warn than to keep them
+  // from reading the register.
+  if not found.contents.pending.is_empty() {
+    folder.sync() catch e {
+      io.print_error("grove: {e.unquoted()}; a power cut may still undo the latest change")
+    }
   }
 
   found
