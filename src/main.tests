@@ -512,6 +512,20 @@ test "a rejoin after an interrupted split survives any crash" with scenarios {
   })
 }
 
+// The old child counts as soon as its three siblings are written, though it lacks a seedling.
+test "a split beside an older child survives any crash" with scenarios {
+  set_time_limit(120s)
+  with_register(three[..2], () => {
+    square = geometry.Square { west: 5.12, south: 5.12, side: 5.12 }
+    write_file("plot/square-ne.txt", formats.sheet_text(layout.Sheet { square, seedlings: [] }))
+    check_second_crashes(
+      three[2],
+      alive_at(["0.00 0.00", "5.12 5.12"]),
+      alive_at(["0.00 0.00", "5.12 5.12", "10.00 10.00"]),
+    )
+  })
+}
+
 test "setting an incomplete file aside survives any crash" with scenarios {
   set_time_limit(120s)
   with_register(three, () => {
