@@ -21,12 +21,11 @@ pub data Plan {
 pub fn Plan.new(capacity: Capacity, found: Recovered, changed: Register) -> Plan {
   proved require found.contents.was_all_read() and changed.grew_from(found.register)
 
-  // Wherever a crash stops it, the files give the changed register. They're consistent too, unless
-  // they weren't before, as when an older file has been put back by hand.
+  // Wherever a crash stops it, the files give the changed register, and they're consistent. That's
+  // so even if an older file had been put back by hand.
   claim every now: Contents {
     if result.is_underway(found.contents, now) {
-      now.gives(changed)
-        and if found.contents.is_consistent(changed.land) { now.is_consistent(changed.land) }
+      now.gives(changed) and now.is_consistent(changed.land)
     }
   }
 
@@ -143,7 +142,7 @@ pub spec fn Plan.is_done(self, was: Contents, now: Contents) -> Bool {
 }
 
 // Once pending.txt is saved, recovery returns the changed register wherever the plan stopped. The
-// files are consistent, so it doesn't refuse them, and the next change can rely on this in turn.
+// files are consistent, so it doesn't refuse them.
 pub proof fn a_crash_loses_nothing(
   settings: Settings,
   found: Recovered,
@@ -151,7 +150,7 @@ pub proof fn a_crash_loses_nothing(
   left: Files,
 ) {
   require changed.land == settings.land and changed.grew_from(found.register)
-  require found.contents.was_all_read() and found.contents.is_consistent(settings.land)
+  require found.contents.was_all_read()
 
   claim if Plan(settings.capacity, found, changed) returns plan
       and left.parse(settings.root()) returns now {
