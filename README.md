@@ -73,9 +73,8 @@ what the disk does with it.
   They hold the changed register without pending.txt.
 - Suppose that a change stops after saving pending.txt, with any of its new squares written, and if
   all are, any of the old ones removed. Then the files hold exactly the changed register.
-- Those files are consistent if the earlier ones were, and an empty register's are. So recovery
-  returns the changed register, however many changes in a row are interrupted. If an older file has
-  been put back by hand, a crash in the next change may end in a report that files disagree.
+- Those files are consistent, even if an older file had been put back beside its parent or its
+  children. So recovery returns the changed register, however many changes in a row are interrupted.
 - A change takes the lock before it reads the squares. It writes no square until pending.txt has
   been saved, if there's anything to record, and incomplete files have been set aside. It removes no
   square until the step that writes the new ones has succeeded, and then just those that it planned

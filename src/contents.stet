@@ -57,6 +57,15 @@ pub spec fn Contents.gives(self, register: Register) -> Bool {
   every seedling: Seedling { register.has(seedling) == @records(seedling) }
 }
 
+// The square's file agrees with the register, except about the seedlings that are overridden.
+pub spec fn Contents.agrees(self, square: Square, register: Register) -> Bool {
+  @sheets.get(square) is some(seedlings) and every each: Seedling {
+    @overrides(each.tag)
+      or seedlings.count_of(each)
+        == if register.has(each) and square.holds(each.position) { 1 } else { 0 }
+  }
+}
+
 // The files cover the land, and don't contradict each other.
 pub spec fn Contents.is_consistent(self, land: Rectangle) -> Bool {
   takeover.is_complete(Square.around(land), @complete)

@@ -24,8 +24,12 @@ pub fn Settings.root(self) -> Square { Square.around(@land) }
 
 // A square's name lists the quarters that lead to it, as in square-nw-se.txt.
 pub fn name_of(square: Square, root: Square) -> Text {
+  claim square.comes_from(root)
+
   var name = "square", above = root
   while above != square {
+    invariant if square.comes_from(above) { square.comes_from(root) }
+
     corner = Corner.all.first_where(each => above.quarter(each).encloses(square))
       else panic("every square comes from splitting the root")
     name.add("-{corner.name}")

@@ -114,6 +114,17 @@ pub fn Square.quarter_holding(self, position: Position) -> Square {
   @quarter(corner)
 }
 
+// Whether the position is in any of the squares that come from this one.
+pub fn Square.has_any_at(self, position: Position, squares: Set<Square>) -> Bool {
+  require @holds(position)
+  decreases @side.units
+
+  claim result == any square in squares { square.comes_from(self) and square.holds(position) }
+
+  if squares.is_empty() { return false }
+  squares.has(self) or (@can_split() and @quarter_holding(position).has_any_at(position, squares))
+}
+
 // Each position of a square is in exactly one of its quarters, and no other position is in any.
 pub proof fn quarters_share_out(square: Square, position: Position) {
   require square.can_split()

@@ -60,9 +60,8 @@ pub fn Plan.new(capacity: Capacity, found: Recovered, changed: Register) -> Plan
   seedlings = changed.by_tag.values()
   sheets = layout.arrange(Square.around(changed.land), seedlings, capacity, found.active)
   kept = Set.of(sheets.map(sheet => sheet.square))
-  overridden = found.contents.pending_tags()
   plan = Plan {
-    pending: seedlings.filter(each => overridden.has(each.tag) or not found.register.has(each)),
+    pending: to_record(seedlings, found),
     set_aside: found.incomplete,
     write: sheets.filter(sheet => found.contents.sheets.get(sheet.square) != sheet.seedlings),
     remove: found.contents.sheets.keys().filter(square => not kept.has(square)),
@@ -83,8 +82,7 @@ pub fn Plan.new(capacity: Capacity, found: Recovered, changed: Register) -> Plan
 
   prove every now: Contents {
     if plan.is_underway(found.contents, now) {
-      now.gives(changed)
-        and if found.contents.is_consistent(changed.land) { now.is_consistent(changed.land) }
+      now.gives(changed) and now.is_consistent(changed.land)
     }
   } by {
     is_safe_underway(plan, sheets, found, changed, now)
@@ -99,9 +97,39 @@ pub fn Plan.new(capacity: Capacity, found: Recovered, changed: Register) -> Plan
   plan
 }
 
+// Returns the seedlings that some square's file may be wrong about.
+fn to_record(seedlings: [Seedling], found: Recovered) -> List<Seedling> {
+  proved require found.contents.was_all_read()
+  proved require every each in seedlings { found.root.holds(each.position) }
+  claim every each: Seedling {
+    result.count_of(each) == if is_in_doubt(each, found) { seedlings.count_of(each) } else { 0 }
+  }
+
+  claim if seedlings.all_distinct(each => each.tag) { result.all_distinct(each => each.tag) }
+
+  overridden = found.contents.pending_tags()
+
+  // A file that isn't active may take over partway through the change, and if it came from a
+  // backup, it may lack some of the seedlings that stand in its square.
+  leftovers = found.contents.complete.difference(Set.of(found.active))
+  prove every square in leftovers { square.comes_from(found.root) }
+  seedlings.filter(each => {
+    overridden.has(each.tag)
+      or not found.register.has(each)
+      or found.root.has_any_at(each.position, leftovers)
+  })
+}
+
+spec fn is_in_doubt(seedling: Seedling, found: Recovered) -> Bool {
+  found.contents.overrides(seedling.tag)
+    or not found.register.has(seedling)
+    or any square in found.contents.complete {
+      not found.active.has(square) and square.holds(seedling.position)
+    }
+}
+
 spec fn is_pending(seedling: Seedling, found: Recovered, changed: Register) -> Bool {
-  changed.has(seedling)
-    and (found.contents.overrides(seedling.tag) or not found.register.has(seedling))
+  changed.has(seedling) and is_in_doubt(seedling, found)
 }
 
 // Each of the sheets is written unless it's there already, and every other file is removed.
@@ -164,7 +192,7 @@ pub proof fn a_crash_loses_nothing(
   }
 }
 
-// The first change starts from consistent files too.
+// A new register's files are consistent too.
 pub proof fn a_new_register_is_consistent(land: Rectangle, contents: Contents) {
   require contents.was_all_read() and contents.pending.is_empty()
   require contents.sheets.has(Square.around(land))

@@ -26,6 +26,13 @@ pub type Recovered {
   claim @root == Square.around(@register.land) and takeover.is_complete(@root, @contents.complete)
 
   claim @contents.are_in_their_squares()
+  claim every square, _ in @contents.sheets { square.comes_from(@root) }
+
+  // The takeover rule chose the active squares, and each has just its own seedlings, once each.
+  claim takeover.active_squares(@root, @contents.complete) == @active
+  claim every square in @active {
+    if @contents.sheets.has(square) { @contents.agrees(square, @register) }
+  }
 
   // Nothing that counts is going to be set aside.
   claim every square in @incomplete { not @contents.complete.has(square) }
@@ -63,6 +70,10 @@ pub fn recover(settings: Settings, files: Files) -> Recovered {
 // Parses every complete file that was read.
 pub fn Files.parse(self, root: Square) -> Contents {
   claim if succeeds { result.are_in_their_squares() }
+  claim if succeeds {
+    every square, _ in result.sheets { square.comes_from(root) }
+  }
+
   claim if succeeds {
     every square: Square {
       result.sheets.get(square) == @sheet(square, root)
@@ -103,6 +114,10 @@ fn parse_sheets(root: Square, files: Files) -> Map<Square, List<Seedling>> {
     every square: Square { result.get(square) == files.sheet(square, root) }
   }
 
+  claim if succeeds {
+    every square, _ in result { square.comes_from(root) }
+  }
+
   var sheets = Map<Square, List<Seedling>>()
   for square, bytes in files.contents {
     invariant every each: Square {
@@ -128,7 +143,13 @@ fn gap(root: Square, complete: Set<Square>, files: Files) -> Damage {
 fn rebuild(land: Rectangle, contents: Contents, active: [Square]) -> Register {
   proved require takeover.active_squares(Square.around(land), contents.complete) == active
   claim if succeeds { result.land == land and contents.gives(result) }
+  proved require contents.are_in_their_squares()
   claim if contents.is_consistent(land) { succeeds }
+  claim if succeeds {
+    every square in active {
+      if contents.sheets.has(square) { contents.agrees(square, result) }
+    }
+  }
 
   root = Square.around(land)
   overridden = contents.pending_tags()
@@ -136,6 +157,7 @@ fn rebuild(land: Rectangle, contents: Contents, active: [Square]) -> Register {
   add_new(edit register, contents.pending, Set(), formats.pending_name)
   for at, square in active {
     invariant register.land == land and has_gathered(register, contents, active[..at])
+    invariant every done in active[..at] { repeats_none(contents, done) }
 
     seedlings = contents.sheets.get(square) else continue
     prove if contents.is_consistent(land) { can_add(register, seedlings, overridden) } by {
@@ -151,6 +173,12 @@ fn rebuild(land: Rectangle, contents: Contents, active: [Square]) -> Register {
     leftovers_add_nothing(contents, active, register, each)
   }
 
+  prove every square in active {
+    if contents.sheets.has(square) { contents.agrees(square, register) }
+  } by {
+    an_active_file_agrees(contents, active, register, square)
+  }
+
   check_leftovers(contents, active, register)
   register
 }
@@ -161,6 +189,13 @@ spec fn has_gathered(register: Register, contents: Contents, squares: [Square]) 
       == (contents.pending.has(each)
         or (not contents.overrides(each.tag)
           and any square in squares { contents.lists(square, each) }))
+  }
+}
+
+spec fn repeats_none(contents: Contents, square: Square) -> Bool {
+  seedlings = contents.sheets.get(square) else return true
+  every each: Seedling {
+    contents.overrides(each.tag) or seedlings.count_of(each) <= 1
   }
 }
 
@@ -178,6 +213,10 @@ fn add_new(edit register: Register, seedlings: [Seedling], overridden: Set<Tag>,
   claim register.land == old register.land
   claim if can_add(old register, seedlings, overridden) { succeeds }
   claim if succeeds {
+    every each: Seedling { overridden.has(each.tag) or seedlings.count_of(each) <= 1 }
+  }
+
+  claim if succeeds {
     every each: Seedling {
       register.has(each)
         == ((old register).has(each) or (seedlings.has(each) and not overridden.has(each.tag)))
@@ -189,6 +228,10 @@ fn add_new(edit register: Register, seedlings: [Seedling], overridden: Set<Tag>,
       register.has(each)
         == ((old register).has(each)
           or (seedlings[..at].has(each) and not overridden.has(each.tag)))
+    }
+
+    invariant every each: Seedling {
+      overridden.has(each.tag) or seedlings[..at].count_of(each) <= 1
     }
 
     if overridden.has(seedling.tag) { continue }

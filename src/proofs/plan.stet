@@ -1,21 +1,12 @@
 // Why the files give the changed register at each point of a plan.
 part of plan
 
-// The square's file agrees with the register, except about the seedlings that are overridden.
-spec fn agrees(contents: Contents, square: Square, register: Register) -> Bool {
-  contents.sheets.get(square) is some(seedlings) and every each: Seedling {
-    contents.overrides(each.tag)
-      or seedlings.count_of(each)
-        == if register.has(each) and square.holds(each.position) { 1 } else { 0 }
-  }
-}
-
 // If every file agrees with a register, then any of them that cover the land give that register.
 proof fn agreeing_files_give(contents: Contents, register: Register) {
   require takeover.is_complete(Square.around(register.land), contents.complete)
   require contents.was_all_read(), contents.pending.all_distinct(each => each.tag)
   require every each in contents.pending { register.has(each) }
-  require every square in contents.complete { agrees(contents, square, register) }
+  require every square in contents.complete { contents.agrees(square, register) }
 
   claim contents.gives(register) and contents.is_consistent(register.land)
 
@@ -110,29 +101,6 @@ proof fn each_file_is_old_or_exact(
   claim found.contents.sheets.get(square) == seedlings or is_exact(square, seedlings, changed)
 }
 
-proof fn no_seedling_is_made_up(
-  plan: Plan,
-  sheets: [Sheet],
-  found: Recovered,
-  changed: Register,
-  now: Contents,
-  seedling: Seedling,
-) {
-  require plan.is_right(sheets, found, changed), plan.is_underway(found.contents, now)
-  require now.records(seedling)
-
-  claim changed.has(seedling)
-
-  if not now.pending.has(seedling) {
-    the_rest_is_unchanged(plan, sheets, found, changed, now, seedling)
-    prove every square, seedlings in now.sheets {
-      if seedlings.has(seedling) { changed.has(seedling) }
-    } by {
-      each_file_is_old_or_exact(plan, sheets, found, changed, now, square, seedlings)
-    }
-  }
-}
-
 // Once the new files are in place, each arranged square has just its own seedlings.
 proof fn written_sheets_are_exact(
   plan: Plan,
@@ -151,40 +119,6 @@ proof fn written_sheets_are_exact(
   prove now.sheets.has(sheet.square)
 }
 
-proof fn no_seedling_is_lost(
-  plan: Plan,
-  sheets: [Sheet],
-  found: Recovered,
-  changed: Register,
-  now: Contents,
-  seedling: Seedling,
-) {
-  require plan.is_right(sheets, found, changed), plan.is_underway(found.contents, now)
-  require changed.has(seedling)
-
-  claim now.records(seedling)
-
-  prove every each in now.pending { plan.pending.has(each) and changed.has(each) }
-
-  // pending.txt has it, or else a new file does, or else an old one that can't have been removed.
-  if now.overrides(seedling.tag) {
-    prove now.pending.has(seedling)
-  } else if plan.is_written(now) {
-    if sheets.first_where(sheet => sheet.square.holds(seedling.position)) is some(sheet) {
-      written_sheets_are_exact(plan, sheets, found, changed, now, sheet)
-    }
-  } else {
-    prove found.contents.records(seedling)
-    prove every square, listed in found.contents.sheets {
-      if listed.has(seedling) { now.lists(square, seedling) }
-    } by {
-      if now.sheets.get(square) is some(seedlings) {
-        each_file_is_old_or_exact(plan, sheets, found, changed, now, square, seedlings)
-      }
-    }
-  }
-}
-
 // Old and new files differ only in the seedlings that are pending.
 proof fn each_file_agrees(
   plan: Plan,
@@ -195,9 +129,9 @@ proof fn each_file_agrees(
   square: Square,
 ) {
   require plan.is_right(sheets, found, changed), plan.is_underway(found.contents, now)
-  require found.contents.is_consistent(found.register.land), now.complete.has(square)
+  require now.complete.has(square)
 
-  claim agrees(now, square, changed)
+  claim now.agrees(square, changed)
 
   if now.sheets.get(square) is some(seedlings) {
     each_file_is_old_or_exact(plan, sheets, found, changed, now, square, seedlings)
@@ -210,6 +144,11 @@ proof fn each_file_agrees(
       } by {
         the_rest_is_unchanged(plan, sheets, found, changed, now, each)
         prove changed.has(each) == found.contents.records(each)
+        prove if changed.has(each) {
+          not plan.pending.has(each) and not is_pending(each, found, changed)
+        }
+
+        prove if changed.has(each) and square.holds(each.position) { found.active.has(square) }
       }
     }
   }
@@ -224,27 +163,14 @@ proof fn is_safe_underway(
 ) {
   require plan.is_right(sheets, found, changed), plan.is_underway(found.contents, now)
 
-  claim now.gives(changed)
-  claim if found.contents.is_consistent(changed.land) { now.is_consistent(changed.land) }
+  claim now.gives(changed) and now.is_consistent(changed.land)
 
-  prove every each: Seedling {
-    if now.records(each) { changed.has(each) }
-  } by {
-    no_seedling_is_made_up(plan, sheets, found, changed, now, each)
+  the_land_stays_covered(plan, sheets, found, changed, now)
+  prove every square in now.complete { now.agrees(square, changed) } by {
+    each_file_agrees(plan, sheets, found, changed, now, square)
   }
 
-  prove every each: Seedling {
-    if changed.has(each) { now.records(each) }
-  } by {
-    no_seedling_is_lost(plan, sheets, found, changed, now, each)
-  }
-
-  if found.contents.is_consistent(changed.land) {
-    the_land_stays_covered(plan, sheets, found, changed, now)
-    prove every square in now.complete { agrees(now, square, changed) } by {
-      each_file_agrees(plan, sheets, found, changed, now, square)
-    }
-  }
+  agreeing_files_give(now, changed)
 }
 
 proof fn is_safe_when_done(
@@ -259,7 +185,7 @@ proof fn is_safe_when_done(
   claim now.gives(changed) and now.is_consistent(changed.land)
 
   the_land_stays_covered(plan, sheets, found, changed, now)
-  prove every square in now.complete { agrees(now, square, changed) } by {
+  prove every square in now.complete { now.agrees(square, changed) } by {
     if sheets.first_where(sheet => sheet.square == square) is some(sheet) {
       written_sheets_are_exact(plan, sheets, found, changed, now, sheet)
     }

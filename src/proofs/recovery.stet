@@ -84,3 +84,28 @@ proof fn leftovers_add_nothing(
     is_listed_where_it_stands(contents, register.land, square, seedling)
   }
 }
+
+// A seedling that was gathered came from the one active square that it stands in.
+proof fn an_active_file_agrees(
+  contents: Contents,
+  active: [Square],
+  register: Register,
+  square: Square,
+) {
+  require takeover.active_squares(Square.around(register.land), contents.complete) == active
+  require contents.are_in_their_squares(), has_gathered(register, contents, active)
+  require active.has(square), contents.sheets.has(square), repeats_none(contents, square)
+
+  claim contents.agrees(square, register)
+
+  prove every each: Seedling {
+    if register.has(each) and not contents.overrides(each.tag) and square.holds(each.position) {
+      contents.lists(square, each)
+    }
+  } by {
+    prove active.count(other => other.holds(each.position)) <= 1
+    prove every other in active {
+      if other.holds(each.position) { other == square }
+    }
+  }
+}
