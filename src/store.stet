@@ -16,6 +16,22 @@ pub type Problem = no_register | other_settings(Settings) | interrupted(io.Error
 // Creating a register again with the same settings changes nothing. If squares have lost their
 // settings file, it's restored, as long as the settings fit them.
 pub fn create(path: Path, settings: Settings) {
+  claim before io.Folder.save(_, _, _, _, _) { io.Folder.lock(shared: false) returned _ }
+  claim never uses files except [
+    files.read,
+    io.make_folders,
+    io.Folder.open_to_edit,
+    io.Folder.lock,
+    io.Folder.sync,
+    io.Folder.save,
+  ]
+
+  // It writes no square in a folder that's in use, and no settings that the squares don't fit.
+  claim before io.Folder.save(_, name, _, _, _) {
+    last is_unused returned true
+      or (name == formats.settings_name and load(settings: settings) returned _)
+  }
+
   io.make_folders(path)
   folder = io.Folder.open_to_edit(path)
   _lock = folder.lock()
@@ -54,6 +70,7 @@ fn is_unused(folder: io.Folder) -> Bool {
 // the seedlings that are elsewhere.
 pub fn read(path: Path, area: Rectangle = geometry.everywhere) -> Recovered {
   claim never uses files except [files.read, io.Folder.lock, io.Folder.sync]
+  claim before load(_, _, _) { io.Folder.lock returned _ }
 
   folder = io.Folder.open_to_read(path)
   _lock = folder.lock(shared: true)
@@ -119,6 +136,19 @@ fn load(folder: io.Folder, settings: Settings, area: Rectangle) -> Recovered {
       files.contents.has(square)
         == search.squares_to_read(settings.root(), files.listed, area).has(square)
     }
+  }
+
+  // Recovery is told of every square that's listed and of pending.txt, and has the last word.
+  claim before recovery.recover(_, files) {
+    last list_squares returned squares
+      and files.listed == squares
+      and last read_if_present(_, name) returned bytes
+      and name == formats.pending_name
+      and files.pending == bytes
+  }
+
+  claim if succeeds {
+    last recovery.recover returned recovered and identical(result, recovered)
   }
 
   root = settings.root()
@@ -201,6 +231,10 @@ fn commit(folder: io.Folder, root: Square, plan: Plan) {
 
 // A file that was set aside earlier may be the only copy of what it holds, so it keeps its name.
 fn set_aside(folder: io.Folder, root: Square, square: Square) {
+  claim if succeeds {
+    any io.Folder.rename_new(_, from, _, _, _) returned _ { from == formats.name_of(square, root) }
+  }
+
   name = formats.name_of(square, root)
   var new_name = "{name}.damaged", number = 1
   while folder.exists(new_name) {
@@ -212,6 +246,11 @@ fn set_aside(folder: io.Folder, root: Square, square: Square) {
 }
 
 fn write_sheets(folder: io.Folder, root: Square, sheets: [Sheet]) {
+  // It writes these sheets' files and no others.
+  claim before file_changes.SaveBatch.stage(_, _, name, _, _) {
+    any sheet in sheets { name == formats.name_of(sheet.square, root) }
+  }
+
   claim if succeeds {
     every sheet in sheets {
       any file_changes.SaveBatch.stage(_, _, name, _, _) returned _ {
