@@ -693,10 +693,26 @@ fn check_files(land: Land, trees: Map<Int, Tree>) {
     listed += count
   }
 
+  check_none_is_sparse(land, squares)
   first_side = [1, 2, 4, 8, 16].first_where(side => side > max(land.width, land.height))
     else panic("the land is at most 8 cm wide")
   expect area == first_side * first_side and listed == trees.size
   expect scenarios.count_files_containing("square ") == squares.lines().size
+}
+
+// Four neighbors that hold at most half the capacity between them should have rejoined.
+fn check_none_is_sparse(land: Land, squares: Str) {
+  var in_parent = Map<Text, Int>()
+  for line in squares.lines() {
+    [name, _, _, _, count] = line.words().list() else panic("a square has a name and four numbers")
+    for at, byte in name.bytes {
+      if byte == '-' {
+        in_parent.get_or_insert(name[..at], 0) += count.to_int() else panic("that's a number")
+      }
+    }
+  }
+
+  expect in_parent.all((_, count) => count * 2 > land.capacity)
 }
 
 fn check_search(trees: Map<Int, Tree>, a: Spot, b: Spot) {
@@ -753,4 +769,35 @@ test "the commands agree with a plain map on any land, with any capacity" (
 ) with scenarios {
   set_time_limit(120s)
   check_against_model(land, first, actions, a, b)
+}
+
+data Line { tag: FewTags, offset: Offset, is_alive: Bool, is_misplaced: Bool }
+
+// A line mostly gives a known tag's own position, since any other refuses the whole import.
+fn check_import(land: Land, edit trees: Map<Int, Tree>, lines: [Line]) {
+  var imported = copy trees, input = "", is_allowed = true
+  for line in lines {
+    known = imported.get(line.tag)?.spot
+    spot = if known is some(own) and not line.is_misplaced { own } else { land.spot(line.offset) }
+    if not land.has(spot) or (known is some(own) and own != spot) { is_allowed = false }
+    imported[line.tag] = Tree { spot, is_alive: line.is_alive }
+    input.add("{line.tag} {spot.text()} {status_word(line.is_alive)}\n")
+  }
+
+  expect run_command("plot import", input: input).exit_code == if is_allowed { 0 } else { 1 }
+  if is_allowed { trees = imported }
+  check_files(land, trees)
+}
+
+test "imports agree with a plain map" (land: Land, imports: List<List<Line>>) with scenarios {
+  set_time_limit(120s)
+  on_new_machine(() => {
+    _ = grove("init {land.southwest().text()} {land.northeast().text()} --capacity {land.capacity}")
+    var trees = Map<Int, Tree>()
+    for lines in imports {
+      // The first few lines are likelier than all of them to be accepted.
+      check_import(land, edit trees, lines.first_items(3))
+      check_import(land, edit trees, lines)
+    }
+  })
 }
