@@ -1,6 +1,11 @@
 # Notes
 
 ## Open questions about the spec
+- **Must an older copy of a file be noticed?** It isn't, if it replaces an active square or is a
+  pending.txt. It's complete, so it counts, and later changes to its seedlings are lost without a
+  warning. Nor is a pending.txt that's deleted after a crash, unless the squares then disagree. No
+  power cut causes either. Noticing would take a list of checksums that every change rewrites, and
+  that a repair by hand would have to match.
 - **How are positions given?** The spec doesn't say. They're meters east and north on a flat grid,
   such as UTM, to the centimeter. Latitude and longitude would have to be converted first.
 - **How is a seedling identified?** By the whole number on its tag, which field staff supply. So a
@@ -36,7 +41,9 @@
   It never moves a seedling. One bad line refuses all of it, and blank lines are skipped.
 - Survival is rounded down to a tenth of a percent, and isn't shown for an empty rectangle.
 - A command waits for any other that's changing the register.
-- A damaged square stops every change. A search of a rectangle that doesn't touch it still works.
+- A damaged square stops every change. A search of a rectangle that doesn't touch it still works,
+  unless a square is missing too, or parent and child files lie side by side.
+- A square is only reported as missing if no file above it or inside it could have its seedlings.
 - An incomplete file whose land is covered by its parent or its children gets a warning, and the next
   change renames it to NAME.damaged. If that's taken, it uses NAME.damaged-2, and so on.
 - `init` can be repeated with the same settings. It doesn't start afresh in a folder that has

@@ -24,8 +24,9 @@ Build it with `stet release -o out/grove`, and put out/ on your PATH.
     square-nw.txt 0.00 81.92 81.92 0
     square-ne.txt 81.92 81.92 81.92 0
 
-The exit code is 1 if a request is refused, 2 for a wrong command line, 3 if the folder can't be
-read or written, and 4 if a file is damaged. A change that exits with 0 is on the disk. If you aren't
+The exit code is 1 if a request is refused, 2 for a wrong command line, 3 if the folder or the input
+can't be read or written, and 4 if a file is damaged or missing. It's 101 if the output can't be
+written, or 141 if that's a closed pipe. A change that exits with 0 is on the disk. If you aren't
 sure that a command finished, it's safe to repeat it.
 
 With a million seedlings, a change took 0.6 s and 220 MB, since it reads every square. Totals for
@@ -43,8 +44,9 @@ the folder that way, and the next change tidies it, as does `grove FOLDER recove
 
 If a file is reported as damaged, correct its lines in an editor, and make `end 0` the last one. The
 next command's message then gives the right last line. If a parent and its children disagree, as
-they may after part of a backup is restored, move the older files out of the folder. To restore a
-backup, replace the whole folder.
+they may after part of a backup is restored, move the older files out of the folder. The file that's
+named may be the newer one. To restore a backup, replace the whole folder, since an older file that
+replaces a newer one isn't noticed.
 
 ## What's proved
 
@@ -79,6 +81,9 @@ what the disk does with it.
   been saved, if there's anything to record, and incomplete files have been set aside. It removes no
   square until the step that writes the new ones has succeeded, and then just those that it planned
   to. It removes pending.txt after that, and doesn't succeed until it has.
+- No command goes on from an interrupted change without first asking the disk to keep it.
+- `init` writes a square only after it has found the folder unused. In any other folder it writes
+  just register.txt, and only if recovery accepts the squares with those settings.
 
 **Searches** (src/search.stet, src/seedling.stet)
 - If a search and a reading of every square both succeed, they find the same seedlings in the
@@ -94,11 +99,13 @@ what the disk does with it.
 - That the lock is held to the end, so that simultaneous commands take turns.
 - The names and the text of the files: that what's written reads back, and that a damaged file is
   seen to be incomplete.
-- `init`, how an import applies its lines, and the command line and what's printed.
+- Which file a report of damage names, and which folders `init` takes for unused.
+- That the change a command asks for is the one that's planned, how an import applies its lines, and
+  the command line and what's printed.
 - The exact point at which a square splits or rejoins.
 
-Planting, moving, marking and searching are also compared with a plain model, on small lands of
-different shapes, places and capacities, and the commands are run on a million seedlings.
+Planting, moving, marking, importing and searching are also compared with a plain model, on small
+lands of different shapes, places and capacities, and the commands are run on a million seedlings.
 
 ## What's checked as it runs
 
