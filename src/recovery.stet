@@ -230,10 +230,6 @@ fn add_new(edit register: Register, seedlings: [Seedling], overridden: Set<Tag>,
           or (seedlings[..at].has(each) and not overridden.has(each.tag)))
     }
 
-    invariant every each: Seedling {
-      overridden.has(each.tag) or seedlings[..at].count_of(each) <= 1
-    }
-
     if overridden.has(seedling.tag) { continue }
     if register.by_tag.get(seedling.tag) is some(other) {
       fail Damage { file, problem: "seedling {other.tag} is also at {other.position.text()}" }

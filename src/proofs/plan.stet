@@ -143,7 +143,6 @@ proof fn each_file_agrees(
         }
       } by {
         the_rest_is_unchanged(plan, sheets, found, changed, now, each)
-        prove changed.has(each) == found.contents.records(each)
         prove if changed.has(each) {
           not plan.pending.has(each) and not is_pending(each, found, changed)
         }

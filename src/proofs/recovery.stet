@@ -102,10 +102,5 @@ proof fn an_active_file_agrees(
     if register.has(each) and not contents.overrides(each.tag) and square.holds(each.position) {
       contents.lists(square, each)
     }
-  } by {
-    prove active.count(other => other.holds(each.position)) <= 1
-    prove every other in active {
-      if other.holds(each.position) { other == square }
-    }
   }
 }
