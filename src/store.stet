@@ -27,9 +27,11 @@ pub fn create(path: Path, settings: Settings) {
   ]
 
   // It writes no square in a folder that's in use, and no settings that the squares don't fit.
-  claim before io.Folder.save(_, name, _, _, _) {
+  claim before io.Folder.save(_, name, bytes, _, _) {
     last is_unused returned true
-      or (name == formats.settings_name and load(settings: settings) returned _)
+      or (name == formats.settings_name
+        and bytes == formats.settings_text(settings).bytes
+        and load(settings: settings, area: geometry.everywhere) returned _)
   }
 
   io.make_folders(path)
