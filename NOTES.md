@@ -1,20 +1,8 @@
 # Notes
 
 ## Open questions about the spec
-- **Must an older copy of a file be noticed?** It isn't, if it replaces an active square or is a
-  pending.txt. It's complete, so it counts, and later changes to its seedlings are lost without a
-  warning. Nor is a pending.txt that's deleted after a crash, unless the squares then disagree. No
-  power cut causes either. Noticing would take a list of checksums that every change rewrites, and
-  that a repair by hand would have to match.
-- **How are positions given?** The spec doesn't say. They're meters east and north on a flat grid,
-  such as UTM, to the centimeter. Latitude and longitude would have to be converted first.
-- **How is a seedling identified?** By the whole number on its tag, which field staff supply. So a
-  command can be repeated after a power cut without planting anything twice.
-- **Does a rectangle include its edges?** Yes, all four. So the totals of two rectangles that share
-  an edge both count a seedling that stands on it.
-- **What are crowded and sparse?** Crowded is more seedlings than the register's capacity. Sparse is
-  at most half the capacity in all four neighbors together, so that a square doesn't flap.
-- **Is survival a history?** No. Only the latest status is kept, which is alive or dead.
+- **Should `survival` leave out seedlings that were planted after TO?** It can't, since planting has
+  no date. They count as planted and unchecked, which doesn't affect the percentage.
 
 ## Rules that must always hold
 1. A power cut never loses a seedling or counts one twice. A change that was reported as done
@@ -25,9 +13,20 @@
 5. Splitting and rejoining never change a total.
 6. Moving or marking a seedling changes nothing else, even if two people work at once.
 7. A damaged or missing file is reported. It's never taken for empty land or written over.
+8. Only a survey of the same date ever changes or removes a finding. No other command, split, rejoin
+   or power cut does.
+9. The order in which surveys of different dates are entered never changes an answer, and a survey
+   dated after TO never changes `survival FROM TO`.
+10. `survival` counts each seedling in the rectangle exactly once, and as alive only if it was found
+    alive between those dates.
 
 ## Other rules
-- A position has at most two decimal places, and is within a billion meters of 0. It's never rounded.
+- A position is meters east and north on a flat grid, such as UTM. It has at most two decimal places,
+  and is within a billion meters of 0. It's never rounded.
+- A seedling is identified by the whole number on its tag, which field staff supply.
+- A rectangle includes all four edges, so two that share an edge both count a seedling that's on it.
+- A square is crowded if it has more seedlings than the capacity. Four neighbors are sparse if they
+  have at most half the capacity together. Findings don't count toward either.
 - The land includes its edges. A seedling can't be planted or moved outside it.
 - No command removes a seedling, or changes the land or the capacity.
 - A square includes its west and south edges, so a seedling on a boundary belongs to the square
@@ -39,7 +38,21 @@
 - Planting a tag again at the same position changes nothing. At another position, it's refused.
 - An import records each line's status, even for a known seedling, and the last line for a tag wins.
   It never moves a seedling. One bad line refuses all of it, and blank lines are skipped.
-- Survival is rounded down to a tenth of a percent, and isn't shown for an empty rectangle.
+- A seedling has at most one finding for each date, which is a real day from 1900 to 2099, written
+  YYYY-MM-DD. The clock plays no part, and a dead seedling may later be found alive.
+- In a survey, blank lines are skipped, and the last line for a tag wins. A malformed line or an
+  unknown tag, even with `none`, refuses all of it. The message gives the number of the first
+  malformed line, or else of the first unknown tag.
+- The status in `show`, `list`, `totals` and `unchecked` is that of the latest-dated finding. With no
+  findings, it's what `plant`, `mark` or `import` last recorded.
+- A `mark` that contradicts the latest finding is refused. So is an import with any line that does,
+  even if a later line agrees.
+- `survival` judges a seedling by its latest finding on or before TO. If that's before FROM, the
+  seedling is dead earlier if it says dead, and otherwise unchecked, as it is with no such finding.
+- Survival is rounded down to a tenth of a percent. It isn't shown if alive and dead are both 0, even
+  if some were dead earlier.
+- In a file that's repaired by hand, a seedling's findings may be in any order. Two for one date are
+  damage.
 - A command waits for any other that's changing the register.
 - A damaged square stops every change. A search of a rectangle that doesn't touch it still works,
   unless a square is missing too, or parent and child files lie side by side.
@@ -50,4 +63,7 @@
   pending.txt, or any square but an empty first one. If such a folder has no register.txt, the other
   commands report that as missing, and `init` restores it. It takes the land and the capacity on
   trust, as long as the squares and their seedlings fit.
+- An older copy of a file isn't noticed if it replaces an active square or is a pending.txt, so later
+  changes to its seedlings are lost. Nor is a pending.txt that's deleted after a crash, unless the
+  squares then disagree.
 - Other files in the folder are ignored.
