@@ -4,8 +4,12 @@
 //     square 0.00 655.36 655.36
 //     17 12.50 700.00 alive
 //     end 17be6701
+//
+// A seedling's findings follow on its line, as in `17 12.50 700.00 alive 2026-06-10 dead`.
 import crc
+import time
 import ./geometry { Coordinate, Corner, Meters, Position, Rectangle, Square }
+import ./history { Date }
 import ./layout { Capacity, Sheet }
 import ./seedling { Seedling, Status, Tag }
 
@@ -52,17 +56,45 @@ pub fn square_named(name: Str, root: Square) -> Square? {
   square
 }
 
-pub fn seedling_line(seedling: Seedling) -> Text {
-  "{seedling.tag} {seedling.position.x} {seedling.position.y} {seedling.status.name}"
+// A seedling as it's printed.
+pub fn seedling_line(seedling: Seedling) -> Text { line_with(seedling, seedling.status()) }
+
+fn line_with(seedling: Seedling, status: Status) -> Text {
+  "{seedling.tag} {seedling.position.x} {seedling.position.y} {status.name}"
 }
 
-pub fn parse_seedling(line: Str) -> Seedling? {
-  [tag, x, y, status] = line.words().list() else return none
+// A file keeps the status that was marked, since it counts again if the findings are withdrawn.
+fn saved_line(seedling: Seedling) -> Text {
+  var line = line_with(seedling, seedling.marked)
+  for finding in seedling.history.findings() { line.add(" {finding.text()}") }
+  line.push('\n')
+  line
+}
+
+// Reads a line of an import, which can't have findings.
+pub fn parse_seedling(line: Str) -> Seedling? { seedling_in(line.words().list()) }
+
+fn seedling_in(words: [Str]) -> Seedling? {
+  [tag, x, y, status] = words else return none
   Seedling {
     tag: try Tag.of(try tag.to_int()),
     position: try parse_position(x, y),
-    status: try Status.from_name(status),
+    marked: try Status.from_name(status),
   }
+}
+
+// A repair by hand may leave the findings in any order.
+fn parse_saved_line(line: Str) -> Seedling? {
+  words = line.words().list()
+  var seedling = try seedling_in(words.first_items(4))
+  for pair in words[4..].chunks(2) {
+    [day, status] = pair else return none
+    date = try Date.of(try time.Date.parse(day))
+    if seedling.history.has_date(date) { return none }
+    seedling.history.record(date, try Status.from_name(status))
+  }
+
+  seedling
 }
 
 fn parse_position(x: Str, y: Str) -> Position? {
@@ -107,13 +139,13 @@ fn unsealed(file: Str, heading: Str, bytes: [u8]) -> List<Str> {
 }
 
 fn seedling_lines(seedlings: [Seedling]) -> Text {
-  seedlings.sorted_by(each => each.tag).map(each => "{seedling_line(each)}\n").join("")
+  seedlings.sorted_by(each => each.tag).map(each => saved_line(each)).join("")
 }
 
 fn parse_seedlings(file: Str, heading: Str, bytes: [u8]) -> List<Seedling> {
   var seedlings = List<Seedling>()
   for at, line in unsealed(file, heading, bytes) {
-    seedling = parse_seedling(line)
+    seedling = parse_saved_line(line)
       else fail Damage { file, problem: "line {at + 2} isn't a seedling" }
     seedlings.push(seedling)
   }

@@ -1,6 +1,6 @@
 const root = Square { west: 0, south: 0, side: 1310.72 }
 const northwest = Square { west: 0, south: 655.36, side: 655.36 }
-const planted = Seedling { tag: 17, position: Position { x: 12.5, y: 700 }, status: :alive }
+const planted = Seedling { tag: 17, position: Position { x: 12.5, y: 700 }, marked: :alive }
 const sample = "square 0.00 655.36 655.36\n17 12.50 700.00 alive\nend 17be6701\n"
 
 test "a square's file has its place, its seedlings and a CRC-32" {
@@ -32,6 +32,38 @@ test "a complete file is refused if it's another square's, or has a wrong line" 
   line =
     each("", "17 0 700", "-1 0 700 dead", "17 0.001 700 dead", "17 1e10 700 dead", "17 0 700 ok")
   expect parse_sheet("f", northwest, sealed(heading, "{line}\n")) fails Damage {
+    problem: "line 2 isn't a seedling",
+    ..,
+  }
+}
+
+test "findings follow the marked status in a file, and the latest is the one that's printed" {
+  line = "17 12.50 700.00 alive 1900-01-01 alive 2024-02-29 alive 2099-12-31 dead\n"
+  text = sealed(square_heading(northwest), line)
+  seedlings = parse_sheet("f", northwest, text)
+  expect seedlings.map(each => seedling_line(each)) == ["17 12.50 700.00 dead"]
+  expect sheet_text(Sheet { square: northwest, seedlings }) == text
+  expect parse_seedling(line) is none
+}
+
+test "findings that were repaired by hand may be in any order" {
+  text = sealed(pending_heading, "17 0 0 dead\t2026-06-10 alive  2025-06-12 dead \n")
+  expect pending_text(parse_pending(text))
+    == sealed(pending_heading, "17 0.00 0.00 dead 2025-06-12 dead 2026-06-10 alive\n")
+}
+
+test "a complete file is refused if a finding is wrong, or two have one date" {
+  findings = each(
+    "2026-06-10",
+    "dead",
+    "2026-06-10 none",
+    "2026-02-29 dead",
+    "2026-6-10 dead",
+    "1899-12-31 dead",
+    "2100-01-01 dead",
+    "2026-06-10 dead 2025-06-12 dead 2026-06-10 alive",
+  )
+  expect parse_pending(sealed(pending_heading, "17 0 0 alive {findings}\n")) fails Damage {
     problem: "line 2 isn't a seedling",
     ..,
   }

@@ -8,7 +8,7 @@ fn planted_at(spots: [(Step, Step)]) -> List<Seedling> {
   var seedlings = List<Seedling>()
   for tag, (x, y) in spots {
     position = Position { x: geometry.Meters.units(x), y: geometry.Meters.units(y) }
-    seedlings.push(Seedling { tag, position, status: :alive })
+    seedlings.push(Seedling { tag, position, marked: :alive })
   }
 
   seedlings

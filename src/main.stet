@@ -67,7 +67,7 @@ fn run(folder: Path, command: Command) {
       store.create(folder, Settings { land, capacity: init.capacity })
     }
     :plant(tag, x, y) => {
-      seedling = Seedling { tag, position: Position { x, y }, status: :alive }
+      seedling = Seedling { tag, position: Position { x, y }, marked: :alive }
       store.change(folder, (edit register) => register.plant(seedling))
     }
     :mark(tag, status) => store.change(folder, (edit register) => register.mark(tag, status))
@@ -100,7 +100,7 @@ fn import_seedlings(folder: Path) {
   store.change(folder, (edit register) => {
     for seedling in seedlings {
       register.plant(seedling)
-      register.mark(seedling.tag, seedling.status)
+      register.mark(seedling.tag, seedling.marked)
     }
   })
 }

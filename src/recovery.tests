@@ -9,7 +9,7 @@ const settings = Settings {
 const root = settings.root()
 
 fn at(tag: Tag, x: Coordinate, y: Coordinate) -> Seedling {
-  Seedling { tag, position: Position { x, y }, status: :alive }
+  Seedling { tag, position: Position { x, y }, marked: :alive }
 }
 
 fn files_of(sheets: [Sheet]) -> Files {

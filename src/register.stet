@@ -87,12 +87,12 @@ pub fn Register.mark(edit self, tag: Tag, status: Status) {
   claim changes_only(tag, old self, self)
   claim succeeds == (old @by_tag).has(tag)
   claim if succeeds {
-    @by_tag[tag] == Seedling { ..(old @by_tag)[tag], status }
+    @by_tag[tag] == Seedling { ..(old @by_tag)[tag], marked: status }
   } else {
     identical(self, old self)
   }
 
-  @put(Seedling { ..@find(tag), status })
+  @put(Seedling { ..@find(tag), marked: status })
 }
 
 pub proof fn values_are_listed_once(register: Register, seedlings: [Seedling]) {

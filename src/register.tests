@@ -1,6 +1,6 @@
 const here = Position { x: 1, y: 2 }
 const far_corner = Position { x: 10, y: 10 }
-const first = Seedling { tag: 1, position: here, status: :alive }
+const first = Seedling { tag: 1, position: here, marked: :alive }
 
 fn with_one_seedling() -> Register {
   var register = Register.new(Rectangle { west: 0, south: 0, east: 10, north: 10 })
@@ -13,7 +13,7 @@ test "a dead seedling stays dead when it's planted again or moved" {
   register.mark(1, :dead)
   register.plant(first)
   register.move(1, far_corner)
-  expect register.by_tag.values() == [Seedling { tag: 1, position: far_corner, status: :dead }]
+  expect register.by_tag.values() == [Seedling { tag: 1, position: far_corner, marked: :dead }]
 }
 
 test "a used tag, an unknown tag and a position off the land are refused" {

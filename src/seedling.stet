@@ -1,15 +1,25 @@
 // A seedling, and the survival totals of many.
 import ./geometry { Position, Rectangle }
+import ./history { History }
 
 // The number on a seedling's tag, which identifies it.
 pub type Tag = Int where it >= 0
 
 pub type Status = alive | dead
 
-pub data Seedling { tag: Tag, position: Position, status: Status }
+pub data Seedling {
+  tag: Tag,
+  position: Position,
+
+  // What plant, mark or import last recorded. It only counts while there are no findings.
+  marked: Status,
+  history: History = History.new(),
+}
+
+pub fn Seedling.status(self) -> Status { @history.latest()?.status else @marked }
 
 pub fn Seedling.counts_as(self, status: Status, area: Rectangle) -> Bool {
-  @status == status and area.holds(@position)
+  @status() == status and area.holds(@position)
 }
 
 pub data Totals { alive: Size, dead: Size }
