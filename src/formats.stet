@@ -57,41 +57,29 @@ pub fn square_named(name: Str, root: Square) -> Square? {
 }
 
 // A seedling as it's printed.
-pub fn seedling_line(seedling: Seedling) -> Text { line_with(seedling, seedling.status()) }
-
-fn line_with(seedling: Seedling, status: Status) -> Text {
-  "{seedling.tag} {seedling.position.x} {seedling.position.y} {status.name}"
-}
-
-// A file keeps the status that was marked, since it counts again if the findings are withdrawn.
-fn saved_line(seedling: Seedling) -> Text {
-  var line = line_with(seedling, seedling.marked)
-  for finding in seedling.history.findings() { line.add(" {finding.text()}") }
-  line.push('\n')
-  line
+pub fn seedling_line(seedling: Seedling) -> Text {
+  "{seedling.tag} {seedling.position.x} {seedling.position.y} {seedling.status().name}"
 }
 
 // Reads a line of an import, which can't have findings.
-pub fn parse_seedling(line: Str) -> Seedling? { seedling_in(line.words().list()) }
-
-fn seedling_in(words: [Str]) -> Seedling? {
-  [tag, x, y, status] = words else return none
-  Seedling {
-    tag: try Tag.of(try tag.to_int()),
-    position: try parse_position(x, y),
-    marked: try Status.from_name(status),
-  }
+pub fn parse_seedling(line: Str) -> Seedling? {
+  seedling = try parse_saved_line(line)
+  if seedling.history.latest() is none { seedling } else { none }
 }
 
 // A repair by hand may leave the findings in any order.
 fn parse_saved_line(line: Str) -> Seedling? {
-  words = line.words().list()
-  var seedling = try seedling_in(words.first_items(4))
-  for pair in words[4..].chunks(2) {
-    [day, status] = pair else return none
+  var words = line.words()
+  var seedling = Seedling {
+    tag: try Tag.of(try (try words.next()).to_int()),
+    position: try parse_position(try words.next(), try words.next()),
+    marked: try Status.from_name(try words.next()),
+  }
+
+  while words.next() is some(day) {
     date = try Date.of(try time.Date.parse(day))
     if seedling.history.has_date(date) { return none }
-    seedling.history.record(date, try Status.from_name(status))
+    seedling.history.record(date, try Status.from_name(try words.next()))
   }
 
   seedling
@@ -138,13 +126,23 @@ fn unsealed(file: Str, heading: Str, bytes: [u8]) -> List<Str> {
   lines.lines()
 }
 
+// A file keeps the status that was marked, since it counts again if the findings are withdrawn.
 fn seedling_lines(seedlings: [Seedling]) -> Text {
-  seedlings.sorted_by(each => each.tag).map(each => saved_line(each)).join("")
+  var lines = ""
+  for each in seedlings.sorted_by(each => each.tag) {
+    lines.add("{each.tag} {each.position.x} {each.position.y} {each.marked.name}")
+    for finding in each.history.findings() { lines.add(" {finding.text()}") }
+    lines.push('\n')
+  }
+
+  lines
 }
 
 fn parse_seedlings(file: Str, heading: Str, bytes: [u8]) -> List<Seedling> {
+  lines = unsealed(file, heading, bytes)
   var seedlings = List<Seedling>()
-  for at, line in unsealed(file, heading, bytes) {
+  seedlings.reserve(lines.size)
+  for at, line in lines {
     seedling = parse_saved_line(line)
       else fail Damage { file, problem: "line {at + 2} isn't a seedling" }
     seedlings.push(seedling)

@@ -30,7 +30,7 @@ fn needs_quarters(seedlings: [Seedling], capacity: Capacity, was_split: Bool) ->
 // Returns the squares that should be active within `square`, given those that were.
 pub fn arrange(
   square: Square,
-  seedlings: [Seedling],
+  take seedlings: List<Seedling>,
   capacity: Capacity,
   were_active: [Square],
 ) -> List<Sheet> {
@@ -85,6 +85,8 @@ pub fn arrange(
     return [Sheet { square, seedlings }]
   }
 
+  spec all = seedlings
+  var shares = share_out(square, seedlings)
   var sheets = List<Sheet>()
   for at, corner in Corner.all {
     invariant every position: Position {
@@ -94,16 +96,10 @@ pub fn arrange(
 
     invariant every each: Seedling {
       sheets.sum(sheet => sheet.seedlings.count_of(each))
-        == if is_in_first_quarters(square, at, each.position) {
-          seedlings.count_of(each)
-        } else {
-          0
-        }
+        == if is_in_first_quarters(square, at, each.position) { all.count_of(each) } else { 0 }
     }
 
-    invariant every sheet in sheets {
-      square.encloses(sheet.square) and sheet.is_part_of(seedlings)
-    }
+    invariant every sheet in sheets { square.encloses(sheet.square) and sheet.is_part_of(all) }
 
     invariant every files: Set<Square> {
       if every sheet in sheets { files.has(sheet.square) } {
@@ -113,17 +109,32 @@ pub fn arrange(
 
     invariant every area: Rectangle, status: Status {
       sheets.sum(sheet => sheet.seedlings.count(each => each.counts_as(status, area)))
-        == seedlings.count(each => {
+        == all.count(each => {
           each.counts_as(status, area) and is_in_first_quarters(square, at, each.position)
         })
     }
 
     quarter = square.quarter(corner)
-    inside = seedlings.filter(each => quarter.holds(each.position))
+    inside = replace(edit shares[at], [])
     sheets += arrange(quarter, inside, capacity, were_active.filter(each => quarter.encloses(each)))
   }
 
   sheets
+}
+
+// Returns the seedlings of each quarter, in the order of `Corner.all`. One pass is much faster than
+// a filter for each.
+fn share_out(square: Square, take seedlings: List<Seedling>) -> [List<Seedling>; 4] {
+  require square.can_split()
+
+  middle = square.quarter(:ne)
+  var shares: [List<Seedling>; 4] = [[], [], [], []]
+  for each in take seedlings {
+    (is_east, is_north) = (each.position.x >= middle.west, each.position.y >= middle.south)
+    shares[Int(is_east) + 2 * Int(is_north)].push(each)
+  }
+
+  shares
 }
 
 spec fn is_in_first_quarters(square: Square, count: Int, position: Position) -> Bool {

@@ -105,10 +105,9 @@ fn import_seedlings(folder: Path) {
   })
 }
 
-fn print_seedlings(seedlings: [Seedling]) {
-  for seedling in seedlings.sorted_by(each => each.tag) {
-    Console.print(formats.seedling_line(seedling))
-  }
+fn print_seedlings(take seedlings: List<Seedling>) {
+  seedlings.sort_by_int(each => each.tag)
+  for seedling in seedlings { Console.print(formats.seedling_line(seedling)) }
 }
 
 fn print_squares(found: Recovered) {

@@ -58,17 +58,18 @@ pub fn Plan.new(capacity: Capacity, found: Recovered, changed: Register) -> Plan
   claim result.set_aside == found.incomplete
 
   seedlings = changed.by_tag.values()
+  pending = to_record(seedlings, found)
   sheets = layout.arrange(Square.around(changed.land), seedlings, capacity, found.active)
   kept = Set.of(sheets.map(sheet => sheet.square))
   plan = Plan {
-    pending: to_record(seedlings, found),
+    pending,
     set_aside: found.incomplete,
     write: sheets.filter(sheet => found.contents.sheets.get(sheet.square) != sheet.seedlings),
     remove: found.contents.sheets.keys().filter(square => not kept.has(square)),
   }
 
   prove plan.is_right(sheets, found, changed) by {
-    register.values_are_listed_once(changed, seedlings)
+    register.values_are_listed_once(changed, changed.by_tag.values())
     prove plan.pending.all_distinct(each => each.tag)
     prove every each: Seedling { plan.pending.has(each) == is_pending(each, found, changed) }
     prove every sheet in sheets { is_exact(sheet.square, sheet.seedlings, changed) }
@@ -113,11 +114,16 @@ fn to_record(seedlings: [Seedling], found: Recovered) -> List<Seedling> {
   // backup, it may lack some of the seedlings that stand in its square.
   leftovers = found.contents.complete.difference(Set.of(found.active))
   prove every square in leftovers { square.comes_from(found.root) }
-  seedlings.filter(each => {
-    overridden.has(each.tag)
-      or not found.register.has(each)
-      or found.root.has_any_at(each.position, leftovers)
-  })
+  var doubted = List<Seedling>()
+  for at, each in seedlings {
+    if overridden.has(each.tag)
+        or not found.register.has_likely_at(each, at)
+        or found.root.has_any_at(each.position, leftovers) {
+      doubted.push(each)
+    }
+  }
+
+  doubted
 }
 
 spec fn is_in_doubt(seedling: Seedling, found: Recovered) -> Bool {

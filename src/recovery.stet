@@ -154,6 +154,7 @@ fn rebuild(land: Rectangle, contents: Contents, active: [Square]) -> Register {
   root = Square.around(land)
   overridden = contents.pending_tags()
   var register = Register.new(land)
+  register.reserve(active.sum(square => contents.sheets.get(square)?.size else 0))
   add_new(edit register, contents.pending, Set(), formats.pending_name)
   for at, square in active {
     invariant register.land == land and has_gathered(register, contents, active[..at])

@@ -23,6 +23,8 @@ pub type Register { pub readonly land: Rectangle, pub readonly by_tag: Map<Tag, 
 
 pub fn Register.new(land: Rectangle) -> Register { Register { land } }
 
+pub fn Register.reserve(edit self, more: Int) { @by_tag.reserve(more) }
+
 spec fn changes_only(tag: Tag, was: Register, now: Register) -> Bool {
   now.land == was.land and every other: Tag {
     other == tag or now.by_tag.get(other) == was.by_tag.get(other)
@@ -34,6 +36,13 @@ pub spec fn Register.grew_from(self, was: Register) -> Bool {
 }
 
 pub fn Register.has(self, seedling: Seedling) -> Bool { @by_tag.get(seedling.tag) == seedling }
+
+// A change keeps the seedlings in order, so looking at the same place first saves most lookups.
+pub fn Register.has_likely_at(self, seedling: Seedling, at: Size) -> Bool {
+  claim result == @has(seedling)
+
+  (at < @by_tag.size and @by_tag.value_at(at) == seedling) or @has(seedling)
+}
 
 pub fn Register.within(self, area: Rectangle) -> List<Seedling> {
   claim every each: Seedling {
