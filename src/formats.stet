@@ -11,6 +11,7 @@ import time
 import ./geometry { Coordinate, Corner, Meters, Position, Rectangle, Square }
 import ./history { Date }
 import ./layout { Capacity, Sheet }
+import ./register { Observation }
 import ./seedling { Seedling, Status, Tag }
 
 pub const settings_name = "register.txt"
@@ -83,6 +84,13 @@ fn parse_saved_line(line: Str) -> Seedling? {
   }
 
   seedling
+}
+
+pub fn parse_observation(line: Str, number: Int) -> Observation? {
+  [tag, word] = line.words().list() else return none
+  status = Status.from_name(word)
+  if status is none and word != "none" { return none }
+  Observation { line: number, tag: try Tag.of(try tag.to_int()), status }
 }
 
 fn parse_position(x: Str, y: Str) -> Position? {

@@ -5,6 +5,7 @@ import io
 import system
 import ./formats { Damage, Settings }
 import ./geometry { Coordinate, Position, Rectangle }
+import ./history { Date }
 import ./layout { Capacity }
 import ./recovery { Recovered }
 import ./register { Refusal }
@@ -36,11 +37,14 @@ type Command =
   | mark(tag: Tag, status: Status)  // record that a seedling is alive or dead
   | move(tag: Tag, x: Coordinate, y: Coordinate)  // correct a seedling's position
   | import  // plant or mark many, from lines of TAG X Y STATUS on standard input
-  | show(tag: Tag)  // print one seedling
-  | list(Search)  // print the seedlings, as TAG X Y STATUS
-  | totals(Search)  // print how many are alive and dead
-  | squares  // print the active squares, as FILE WEST SOUTH SIDE SEEDLINGS
-  | recover  // tidy up after a crash, as the next change would
+  // record what was found on DATE, from lines of TAG STATUS on standard input: alive, dead or none
+  | survey(date: Date)
+  | show(tag: Tag)     // print one seedling
+  | history(tag: Tag)  // print a seedling's findings, as DATE STATUS
+  | list(Search)       // print the seedlings, as TAG X Y STATUS
+  | totals(Search)     // print how many are alive and dead
+  | squares            // print the active squares, as FILE WEST SOUTH SIDE SEEDLINGS
+  | recover            // tidy up after a crash, as the next change would
 
 data Init {
   capacity: Capacity = 200,  // split a square that has more than N seedlings
@@ -74,7 +78,9 @@ fn run(folder: Path, command: Command) {
     :move(tag, x, y) =>
       store.change(folder, (edit register) => register.move(tag, Position { x, y }))
     :import => import_seedlings(folder)
+    :survey(date) => record_survey(folder, date)
     :show(tag) => print_seedlings([store.read(folder).register.find(tag)])
+    :history(tag) => print_history(store.read(folder).register.find(tag))
     :list(search) => print_seedlings(store.seedlings_within(folder, search.area()))
     :totals(search) => {
       area = search.area()
@@ -85,24 +91,38 @@ fn run(folder: Path, command: Command) {
   }
 }
 
-data BadLine { number: Int }
+data BadLine { number: Int, example: Text }
 
 // The input is read before the register is locked, so that a slow source keeps nobody waiting.
-fn import_seedlings(folder: Path) {
-  var seedlings = List<Seedling>(), number = 0
+fn read_input<T: Owned>(example: Str, parse: fn(Str, Int) -> T?) -> List<T> {
+  var items = List<T>(), number = 0
   io.each_stdin_line(bytes => {
     number += 1
-    line = bytes.utf8() else fail BadLine { number }
+    line = bytes.utf8() else fail BadLine { number, example }
     if line.is_blank() { return }
-    seedlings.push(formats.parse_seedling(line) else fail BadLine { number })
+    items.push(parse(line, number) else fail BadLine { number, example })
   })
 
+  items
+}
+
+fn import_seedlings(folder: Path) {
+  seedlings = read_input("17 12.50 40.00 alive", (line, _) => formats.parse_seedling(line))
   store.change(folder, (edit register) => {
     for seedling in seedlings {
       register.plant(seedling)
       register.mark(seedling.tag, seedling.marked)
     }
   })
+}
+
+fn record_survey(folder: Path, date: Date) {
+  observations = read_input("17 alive", formats.parse_observation)
+  store.change(folder, (edit register) => register.survey(date, observations))
+}
+
+fn print_history(seedling: Seedling) {
+  for finding in seedling.history.findings() { Console.print(finding.text()) }
 }
 
 fn print_seedlings(take seedlings: List<Seedling>) {
@@ -146,7 +166,7 @@ fn main() -> u8 {
   run(options.folder.path(), options.command) catch e {
     return match e {
       Refusal(refusal) => report(:refused, refusal.message())
-      BadLine(line) => report(:refused, "line {line.number} should be like `17 12.50 40.00 alive`")
+      BadLine(line) => report(:refused, "line {line.number} should be like `{line.example}`")
       store.Problem(problem) => report_problem(problem)
       Damage(damage) => report(:damaged, "{damage.file}: {damage.problem}")
       io.Error(failure) => report(:disk_failed, failure.unquoted())

@@ -106,6 +106,104 @@ test "one bad line refuses the whole import" with scenarios {
   })
 }
 
+test "a survey replaces or withdraws the findings of its own date" with scenarios {
+  with_register(three, () => {
+    expect grove("survey 2026-06-10", "1 dead\r\n \n2\tdead\n1 alive\n3 none") == ""
+    _ = grove("survey 2025-06-12", "1 dead\n2 alive\n")
+    expect grove("history 1") == "2025-06-12 dead\n2026-06-10 alive\n"
+    expect grove("history 3") == ""
+    expect grove("totals") == "3 planted, 2 alive, 1 dead, 66.6% survival\n"
+
+    _ = grove("survey 2026-06-10", "1 none\n2 alive\n")
+    expect grove("history 1") == "2025-06-12 dead\n"
+    expect grove("history 2") == "2025-06-12 alive\n2026-06-10 alive\n"
+    expect grove("list") == "1 0.00 0.00 dead\n2 5.12 5.12 alive\n3 10.00 10.00 alive\n"
+    expect_error("history 4", 1, "there's no seedling 4")
+  })
+}
+
+test "one bad line refuses the whole survey" with scenarios {
+  with_register(three, () => {
+    (line, message) = each(
+      ("2", "line 3 should be like `17 alive`"),
+      ("2 gone", "line 3 should be like `17 alive`"),
+      ("2 alive dead", "line 3 should be like `17 alive`"),
+      ("-2 alive", "line 3 should be like `17 alive`"),
+      ("4 alive", "line 3: there's no seedling 4"),
+      ("4 none", "line 3: there's no seedling 4"),
+    )
+    expect run_command("plot survey 2026-06-10", input: "1 dead\n\n{line}\n3 dead\n")
+      == CommandResult { exit_code: 1, stderr: "grove: {message}\n" }
+    expect grove("history 1") == "" and grove("history 3") == ""
+  })
+}
+
+test "a date is a real day from 1900 to 2099" with scenarios {
+  with_register(three, () => {
+    for date in ["2099-12-31", "1900-01-01", "2000-02-29"] { _ = grove("survey {date}", "1 dead") }
+    wrong = each(
+      "1899-12-31",
+      "2100-01-01",
+      "1900-02-29",
+      "2026-04-31",
+      "2026-00-10",
+      "2026-6-10",
+      "20260610",
+      "2026/06/10",
+      "+026-06-10",
+      "2026-06-10T00:00:00Z",
+      "",
+    )
+    expect run_command("plot survey {wrong}", input: "1 alive").exit_code == 2
+    expect grove("history 1") == "1900-01-01 dead\n2000-02-29 dead\n2099-12-31 dead\n"
+  })
+}
+
+test "a mark or an import can't contradict the latest finding" with scenarios {
+  with_register(three, () => {
+    _ = grove("survey 2026-06-10", "1 dead")
+    _ = grove("survey 2025-06-12", "1 alive")
+    (command, input) =
+      each(("mark 1 alive", ""), ("import", "4 1 1 alive\n1 0 0 alive\n1 0 0 dead\n"))
+    expect run_command("plot {command}", input: input) == CommandResult {
+      exit_code: 1,
+      stderr: "grove: seedling 1 was found dead on 2026-06-10; only a survey can change that\n",
+    }
+
+    expect grove("totals") == "3 planted, 2 alive, 1 dead, 66.6% survival\n"
+  })
+}
+
+test "once its findings are withdrawn, a seedling is as it was last marked" with scenarios {
+  with_register(three, () => {
+    text = contents("square-ne.txt")
+    _ = grove("survey 2026-06-10", "1 dead\n2 dead")
+    _ = grove(each("mark 1 dead", "import"), "1 0 0 dead")
+    _ = grove("survey 2026-06-10", "1 none\n2 none")
+    expect grove("list") == "1 0.00 0.00 dead\n2 5.12 5.12 alive\n3 10.00 10.00 alive\n"
+    expect contents("square-ne.txt") == text
+  })
+}
+
+test "an import can't bring findings" with scenarios {
+  with_register([], () => {
+    expect run_command("plot import", input: "1 1 1 alive 2026-06-10 alive").exit_code == 1
+  })
+}
+
+test "a finding can be repaired by hand" with scenarios {
+  with_register(["plant 1 1 1"], () => {
+    _ = grove("survey 2026-06-10", "1 dead")
+    lines = "square 0.00 0.00 10.24\n1 1.00 1.00 alive 2026-06-10 dead"
+    expect contents("square.txt").starts_with("{lines}\nend ")
+    write_file("plot/square.txt", "{lines} 2025-06-12 alive\nend 0\n")
+    [_, end, _] = run_command("plot history 1").stderr.split('`').map(part => Text(part))
+      else panic("it quotes the last line")
+    write_file("plot/square.txt", "{lines} 2025-06-12 alive\n{end}\n")
+    expect grove("history 1") == "2025-06-12 alive\n2026-06-10 dead\n"
+  })
+}
+
 const four_squares = """
   square-sw.txt 0.00 0.00 5.12 1
   square-se.txt 5.12 0.00 5.12 0
@@ -263,7 +361,9 @@ table Sample | line: Str {
   mark       | "mark 1 dead"
   move       | "move 1 9 1"
   import     | "import"
+  survey     | "survey 2026-06-10"
   show       | "show 1"
+  history    | "history 1"
   list       | "list"
   totals     | "totals"
   squares    | "squares"

@@ -1,17 +1,28 @@
 // All of a project's seedlings, and the changes that field staff can make to them. How they're
 // divided among squares is left to the layout module.
 import ./geometry { Position, Rectangle }
+import ./history { Date, Finding }
 import ./seedling { Seedling, Status, Tag }
 
-pub type Refusal = unknown_tag(Tag) | tag_in_use(Seedling) | off_the_land(Position, land: Rectangle)
+pub type Refusal =
+  | unknown_tag(Tag)
+  | tag_in_use(Seedling)
+  | off_the_land(Position, land: Rectangle)
+  | contradicted(Tag, latest: Finding)
+  | unknown_in_survey(Observation)
 
 pub fn Refusal.message(self) -> Text {
   match self {
     :unknown_tag(tag) => "there's no seedling {tag}"
     :tag_in_use(other) => "seedling {other.tag} is already planted at {other.position.text()}"
     :off_the_land(position, land) => "{position.text()} is outside the land, which is {land.text()}"
+    :contradicted(tag, latest) => "seedling {tag} was found {latest.status.name} on {latest.date}; only a survey can change that"
+    :unknown_in_survey(seen) => "line {seen.line}: there's no seedling {seen.tag}"
   }
 }
+
+// A line of a survey. With no status, it withdraws a finding.
+pub data Observation { line: Int, tag: Tag, status: Status? }
 
 pub type Register { pub readonly land: Rectangle, pub readonly by_tag: Map<Tag, Seedling> = Map() }
   claim every tag, seedling in @by_tag { seedling.tag == tag and @land.holds(seedling.position) }
@@ -94,14 +105,28 @@ pub fn Register.move(edit self, tag: Tag, position: Position) {
 
 pub fn Register.mark(edit self, tag: Tag, status: Status) {
   claim changes_only(tag, old self, self)
-  claim succeeds == (old @by_tag).has(tag)
+  claim succeeds
+    == ((old @by_tag).get(tag) is some(seedling)
+      and (seedling.history.findings().is_empty() or seedling.status() == status))
   claim if succeeds {
     @by_tag[tag] == Seedling { ..(old @by_tag)[tag], marked: status }
   } else {
     identical(self, old self)
   }
 
-  @put(Seedling { ..@find(tag), marked: status })
+  seedling = @find(tag)
+  if seedling.history.latest() is some(latest) and latest.status != status {
+    fail Refusal.contradicted(tag, latest)
+  }
+
+  @put(Seedling { ..seedling, marked: status })
+}
+
+pub fn Register.survey(edit self, date: Date, observations: [Observation]) {
+  for seen in observations {
+    edit seedling = @by_tag.get(seen.tag) else fail Refusal.unknown_in_survey(seen)
+    seedling.history.record(date, seen.status)
+  }
 }
 
 pub proof fn values_are_listed_once(register: Register, seedlings: [Seedling]) {
