@@ -26,6 +26,11 @@ pub fn History.findings(self) -> [Finding] {
 
 pub fn History.latest(self) -> Finding? { @findings().last() }
 
+// The latest finding on or before the date.
+pub fn History.latest_by(self, date: Date) -> Finding? {
+  @findings().last_where(each => each.date <= date)
+}
+
 pub fn History.has_date(self, date: Date) -> Bool { @findings().any(each => each.date == date) }
 
 // Replaces the finding for that date. With no status, it's withdrawn.

@@ -11,6 +11,7 @@ import ./recovery { Recovered }
 import ./register { Refusal }
 import ./seedling { Seedling, Status, Tag, Totals }
 import ./store
+import ./survival { Period, Survival }
 
 // Nothing writes, renames or removes a register's files in any other way.
 claim never uses files except [
@@ -37,14 +38,16 @@ type Command =
   | mark(tag: Tag, status: Status)  // record that a seedling is alive or dead
   | move(tag: Tag, x: Coordinate, y: Coordinate)  // correct a seedling's position
   | import  // plant or mark many, from lines of TAG X Y STATUS on standard input
-  // record what was found on DATE, from lines of TAG STATUS on standard input: alive, dead or none
+  // record findings, from lines of TAG alive|dead|none on standard input
   | survey(date: Date)
-  | show(tag: Tag)     // print one seedling
+  | show(tag: Tag)  // print one seedling
   | history(tag: Tag)  // print a seedling's findings, as DATE STATUS
-  | list(Search)       // print the seedlings, as TAG X Y STATUS
-  | totals(Search)     // print how many are alive and dead
-  | squares            // print the active squares, as FILE WEST SOUTH SIDE SEEDLINGS
-  | recover            // tidy up after a crash, as the next change would
+  | list(Search)  // print the seedlings, as TAG X Y STATUS
+  | totals(Search)  // print how many are alive and dead
+  | survival(from: Date, to: Date, Search)  // print how many were found alive between two dates
+  | unchecked(from: Date, to: Date, Search)  // print the seedlings that survival calls unchecked
+  | squares  // print the active squares, as FILE WEST SOUTH SIDE SEEDLINGS
+  | recover  // tidy up after a crash, as the next change would
 
 data Init {
   capacity: Capacity = 200,  // split a square that has more than N seedlings
@@ -62,6 +65,11 @@ Search is cli.Cli { within as "--within X1 Y1 X2 Y2" }
 fn Search.area(self) -> Rectangle {
   (x1, y1, x2, y2) = @within else return geometry.everywhere
   Rectangle.between(Position { x: x1, y: y1 }, Position { x: x2, y: y2 })
+}
+
+fn period_between(from: Date, to: Date) -> Period {
+  if from > to { fail cli.invalid("grove", "FROM is after TO") }
+  Period { from, to }
 }
 
 fn run(folder: Path, command: Command) {
@@ -85,6 +93,15 @@ fn run(folder: Path, command: Command) {
     :totals(search) => {
       area = search.area()
       Console.print(Totals.within(area, store.seedlings_within(folder, area)).summary())
+    }
+    :survival(from, to, search) => {
+      period = period_between(from, to)
+      seedlings = store.seedlings_within(folder, search.area())
+      Console.print(Survival.during(period, seedlings).summary())
+    }
+    :unchecked(from, to, search) => {
+      period = period_between(from, to)
+      print_seedlings(period.unchecked(store.seedlings_within(folder, search.area())))
     }
     :squares => print_squares(store.read(folder))
     :recover => store.change(folder, (edit _) => {})
@@ -165,6 +182,7 @@ fn main() -> u8 {
   options = cli.read<Options>("grove") catch e { return cli.report(e) }
   run(options.folder.path(), options.command) catch e {
     return match e {
+      cli.Error(mistake) => cli.report(mistake)
       Refusal(refusal) => report(:refused, refusal.message())
       BadLine(line) => report(:refused, "line {line.number} should be like `{line.example}`")
       store.Problem(problem) => report_problem(problem)

@@ -204,6 +204,71 @@ test "a finding can be repaired by hand" with scenarios {
   })
 }
 
+test "a folder from before there were findings can be surveyed" with scenarios {
+  on_new_machine(() => {
+    write_file(
+      "plot/register.txt",
+      "grove register 1\nland 0.00 0.00 100.00 100.00\ncapacity 4\nend 0aa90fee\n",
+    )
+    write_file(
+      "plot/square-ne.txt",
+      "square 81.92 81.92 81.92\n3 90.00 95.00 alive\nend 5df481b2\n",
+    )
+    write_file("plot/square-nw.txt", "square 0.00 81.92 81.92\nend 78c8dfe0\n")
+    write_file(
+      "plot/square-se.txt",
+      "square 81.92 0.00 81.92\n2 81.92 20.50 alive\n6 90.00 10.00 alive\nend 8acefeca\n",
+    )
+    write_file(
+      "plot/square-sw.txt",
+      "square 0.00 0.00 81.92\n1 10.00 10.00 alive\n4 20.00 20.00 alive\n5 50.00 50.00 dead\n7 50.00 60.00 alive\nend 4f482467\n",
+    )
+
+    expect grove("survey 2026-06-10", "1 alive\n2 alive\n\n3 alive\n2 dead\n4 dead\n6 alive\n")
+      == ""
+    expect grove("survey 2025-06-12", "1 dead\n2 alive\n3 alive\n4 alive\n7 dead\n") == ""
+    expect grove("survey 2026-06-10", "4 none\n5 none\n") == ""
+    expect run_command("plot survey 2026-06-11", input: "4 dead\n\n99 alive\n")
+      == CommandResult { exit_code: 1, stderr: "grove: line 3: there's no seedling 99\n" }
+    expect_error(
+      "mark 2 alive",
+      1,
+      "seedling 2 was found dead on 2026-06-10; only a survey can change that",
+    )
+    expect grove("survival 2026-06-10 2026-06-30 --within 0 0 90 60")
+      == "6 planted, 2 alive, 1 dead, 1 dead earlier, 2 unchecked, 50.0% survival\n"
+    expect grove("unchecked 2026-06-01 2026-06-30") == "4 20.00 20.00 alive\n5 50.00 50.00 dead\n"
+    expect grove("history 1") == "2025-06-12 dead\n2026-06-10 alive\n"
+  })
+}
+
+test "a period includes both of its dates, and can't run backward" with scenarios {
+  with_register(three, () => {
+    _ = grove("survey 2026-06-09", "1 alive\n2 dead")
+    _ = grove("survey 2026-06-11", "1 dead\n3 dead")
+    expect grove("survival 2026-06-09 2026-06-09")
+      == "3 planted, 1 alive, 1 dead, 0 dead earlier, 1 unchecked, 50.0% survival\n"
+    expect grove("survival 2026-06-10 2026-06-10")
+      == "3 planted, 0 alive, 0 dead, 1 dead earlier, 2 unchecked\n"
+    expect grove("unchecked 2026-06-10 2026-06-10") == "1 0.00 0.00 dead\n3 10.00 10.00 dead\n"
+
+    dates = each("2026-06-11 2026-06-10", "1899-12-31 2026-06-10", "2026-06-10 2100-01-01")
+    outcome = run_command("{each("plot", "nowhere")} {each("survival", "unchecked")} {dates}")
+    expect outcome.exit_code == 2 and outcome.stdout == ""
+  })
+}
+
+test "a damaged square doesn't stop survival elsewhere" with scenarios {
+  with_register(three, () => {
+    _ = grove("survey 2026-06-10", "1 dead\n2 alive")
+    write_file("plot/square-sw.txt", "")
+    search = "2026-06-10 2026-06-10 --within 5.12 0 10 10"
+    expect grove("survival {search}")
+      == "2 planted, 1 alive, 0 dead, 0 dead earlier, 1 unchecked, 100.0% survival\n"
+    expect grove("unchecked {search}") == "3 10.00 10.00 alive\n"
+  })
+}
+
 const four_squares = """
   square-sw.txt 0.00 0.00 5.12 1
   square-se.txt 5.12 0.00 5.12 0
@@ -366,6 +431,8 @@ table Sample | line: Str {
   history    | "history 1"
   list       | "list"
   totals     | "totals"
+  survival   | "survival 2026-06-01 2026-06-30"
+  unchecked  | "unchecked 2026-06-01 2026-06-30"
   squares    | "squares"
   recover    | "recover"
 }

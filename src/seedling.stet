@@ -39,15 +39,20 @@ pub fn Totals.within(area: Rectangle, seedlings: [Seedling]) -> Totals {
   }
 }
 
-type Percent = Decimal(1)
+pub type Percent = Decimal(1)
 
 // Survival is rounded down, so that 100.0% means that none has died.
+pub fn percent(alive: Int, all: Int) -> Percent {
+  require 0 <= alive <= all and all > 0
+
+  Percent.from_ratio(alive * 100, all, :down) else panic("it's at most 100")
+}
+
 pub fn Totals.summary(self) -> Text {
   planted = @alive + @dead
   counts = "{planted} planted, {@alive} alive, {@dead} dead"
   if planted == 0 { return counts }
-  survival = Percent.from_ratio(@alive * 100, planted, :down) else panic("it's at most 100")
-  "{counts}, {survival}% survival"
+  "{counts}, {percent(@alive, planted)}% survival"
 }
 
 expect Totals { alive: 0, dead: 0 }.summary() == "0 planted, 0 alive, 0 dead"
