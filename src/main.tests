@@ -252,8 +252,8 @@ test "a period includes both of its dates, and can't run backward" with scenario
       == "3 planted, 0 alive, 0 dead, 1 dead earlier, 2 unchecked\n"
     expect grove("unchecked 2026-06-10 2026-06-10") == "1 0.00 0.00 dead\n3 10.00 10.00 dead\n"
 
-    dates = each("2026-06-11 2026-06-10", "1899-12-31 2026-06-10", "2026-06-10 2100-01-01")
-    outcome = run_command("{each("plot", "nowhere")} {each("survival", "unchecked")} {dates}")
+    period = each("2026-06-11 2026-06-10", "1899-12-31 2026-06-10", "2026-06-10 2100-01-01")
+    outcome = run_command("{each("plot", "nowhere")} {each("survival", "unchecked")} {period}")
     expect outcome.exit_code == 2 and outcome.stdout == ""
   })
 }
@@ -758,6 +758,7 @@ test "two people can't start different registers in one folder" with scenarios {
 // a boundary. All of its numbers are in centimeters.
 type Centimeters = Int where 0 <= it <= 8
 type FewTags = Int where 0 <= it < 8
+type Day = Int where 0 <= it < 4  // An index into `dates`.
 type SmallCapacity = Int where 1 <= it <= 4
 
 table Origin | west: Int      | south: Int {
@@ -770,8 +771,43 @@ table Origin | west: Int      | south: Int {
 data Land { origin: Origin, width: Centimeters, height: Centimeters, capacity: SmallCapacity }
 data Offset { east: Centimeters, north: Centimeters }
 data Spot { x: Int, y: Int }
-data Tree { spot: Spot, is_alive: Bool }
-type Action = plant(FewTags, Offset) | move(FewTags, Offset) | mark(FewTags, is_alive: Bool)
+data Tree { spot: Spot, is_alive: Bool, found_alive: [Bool?; 4] = [none; 4] }
+data Sighting { tag: FewTags, is_alive: Bool? }
+
+type Action =
+  | plant(FewTags, Offset)
+  | move(FewTags, Offset)
+  | mark(FewTags, is_alive: Bool)
+  | survey(Day, List<Sighting>)
+
+const dates: List<Text> = ["2025-12-31", "2026-01-30", "2026-02-01", "2026-02-02"]
+
+fn Tree.shows_alive(self) -> Bool {
+  @found_alive.filter_map(found => found).last() else @is_alive
+}
+
+fn Tree.can_be_marked(self, is_alive: Bool) -> Bool {
+  @found_alive.all(found => found is none) or @shows_alive() == is_alive
+}
+
+fn Tree.findings(self) -> List<Text> {
+  var findings = List<Text>()
+  for day, found in @found_alive {
+    if found is some(is_alive) { findings.push("{dates[day]} {status_word(is_alive)}") }
+  }
+
+  findings
+}
+
+fn Tree.verdict(self, from: Day, to: Day) -> Text {
+  for day in reverse 0..=to {
+    is_alive = @found_alive[day] else continue
+    if day >= from { return status_word(is_alive) }
+    return if is_alive { "unchecked" } else { "dead earlier" }
+  }
+
+  "unchecked"
+}
 
 fn meters(centimeters: Int) -> Text {
   sign = if centimeters < 0 { "-" } else { "" }
@@ -804,33 +840,64 @@ fn status_word(is_alive: Bool) -> Str {
   if is_alive { "alive" } else { "dead" }
 }
 
-// Takes the action in the model, and returns its command and whether that should succeed.
-fn act(land: Land, edit trees: Map<Int, Tree>, action: Action) -> (Text, Bool) {
+// Takes the action in the model, and returns its command, its input and whether it should succeed.
+fn act(land: Land, edit trees: Map<Int, Tree>, action: Action) -> (Text, Text, Bool) {
   match action {
     :plant(tag, offset) => {
       spot = land.spot(offset)
       if land.has(spot) and not trees.has(tag) { trees[tag] = Tree { spot, is_alive: true } }
-      ("plant {tag} {spot.text()}", trees.get(tag)?.spot == spot)
+      ("plant {tag} {spot.text()}", "", trees.get(tag)?.spot == spot)
     }
     :move(tag, offset) => {
       spot = land.spot(offset)
       is_allowed = trees.has(tag) and land.has(spot)
       if is_allowed { trees[tag].spot = spot }
-      ("move {tag} {spot.text()}", is_allowed)
+      ("move {tag} {spot.text()}", "", is_allowed)
     }
     :mark(tag, is_alive) => {
-      if trees.has(tag) { trees[tag].is_alive = is_alive }
-      ("mark {tag} {status_word(is_alive)}", trees.has(tag))
+      is_allowed = trees.has(tag) and trees[tag].can_be_marked(is_alive)
+      if is_allowed { trees[tag].is_alive = is_alive }
+      ("mark {tag} {status_word(is_alive)}", "", is_allowed)
+    }
+    :survey(day, sightings) => {
+      is_allowed = sightings.all(seen => trees.has(seen.tag))
+      var input = ""
+      for seen in sightings {
+        if is_allowed { trees[seen.tag].found_alive[day] = seen.is_alive }
+        word = if seen.is_alive is some(is_alive) { status_word(is_alive) } else { "none" }
+        input.add("{seen.tag} {word}\n")
+      }
+
+      ("survey {dates[day]}", input, is_allowed)
     }
   }
 }
 
-fn model_lines(trees: Map<Int, Tree>, is_wanted: fn(Spot) -> Bool) -> Text {
+fn check_action(land: Land, edit trees: Map<Int, Tree>, action: Action) {
+  (command, input, is_allowed) = act(land, edit trees, action)
+  expect run_command("plot {command}", input: input).exit_code == if is_allowed { 0 } else { 1 }
+  check_files(land, trees)
+}
+
+// A survey with no unknown tag, since that would refuse it.
+fn survey_of(trees: Map<Int, Tree>, day: Day, sightings: [Sighting]) -> Action {
+  :survey(day, sightings.filter(seen => trees.has(seen.tag)))
+}
+
+fn saved_lines(trees: Map<Int, Tree>, a: Spot, b: Spot) -> List<Text> {
+  trees.keys().sorted().filter(tag => trees[tag].spot.is_between(a, b)).map(tag => {
+    tree = trees[tag]
+    findings = tree.findings().map(finding => " {finding}").join("")
+    "{tag} {tree.spot.text()} {status_word(tree.is_alive)}{findings}"
+  })
+}
+
+fn model_lines(trees: Map<Int, Tree>, is_wanted: fn(Tree) -> Bool) -> Text {
   var lines = ""
   for tag in trees.keys().sorted() {
     tree = trees[tag]
-    if is_wanted(tree.spot) {
-      lines.add("{tag} {tree.spot.text()} {status_word(tree.is_alive)}\n")
+    if is_wanted(tree) {
+      lines.add("{tag} {tree.spot.text()} {status_word(tree.shows_alive())}\n")
     }
   }
 
@@ -848,10 +915,10 @@ fn check_files(land: Land, trees: Map<Int, Tree>) {
     [west, south, side, count] = numbers else panic("a square has four numbers")
     (southwest, northeast) =
       (Spot { x: west, y: south }, Spot { x: west + side - 1, y: south + side - 1 })
-    expected = model_lines(trees, spot => spot.is_between(southwest, northeast))
+    expected = saved_lines(trees, southwest, northeast)
     saved = contents(name)
-    expect saved.lines()[1..saved.lines().size - 1] == expected.lines()
-    expect count == expected.lines().size
+    expect saved.lines()[1..saved.lines().size - 1].map(row => Text(row)) == expected
+    expect count == expected.size
 
     spots =
       trees.values().map(tree => tree.spot).filter(spot => spot.is_between(southwest, northeast))
@@ -883,7 +950,7 @@ fn check_none_is_sparse(land: Land, squares: Str) {
 }
 
 fn check_search(trees: Map<Int, Tree>, a: Spot, b: Spot) {
-  inside = model_lines(trees, spot => spot.is_between(a, b))
+  inside = model_lines(trees, tree => tree.spot.is_between(a, b))
   expect grove("list --within {a.text()} {b.text()}") == inside
   (alive, dead) = (inside.count("alive"), inside.count("dead"))
   expect grove("totals --within {a.text()} {b.text()}")
@@ -895,11 +962,7 @@ fn check_against_model(land: Land, first: [Offset], actions: [Action], a: Offset
     _ = grove("init {land.southwest().text()} {land.northeast().text()} --capacity {land.capacity}")
     var trees = Map<Int, Tree>(), steps = List<Action>()
     for tag, offset in first { steps.push(:plant(tag, offset)) }
-    for action in steps + actions {
-      (command, is_allowed) = act(land, edit trees, action)
-      expect run_command("plot {command}").exit_code == if is_allowed { 0 } else { 1 }
-      check_files(land, trees)
-    }
+    for action in steps + actions { check_action(land, edit trees, action) }
 
     check_search(trees, land.spot(a), land.spot(b))
 
@@ -947,7 +1010,9 @@ fn check_import(land: Land, edit trees: Map<Int, Tree>, lines: [Line]) {
     known = imported.get(line.tag)?.spot
     spot = if known is some(own) and not line.is_misplaced { own } else { land.spot(line.offset) }
     if not land.has(spot) or (known is some(own) and own != spot) { is_allowed = false }
-    imported[line.tag] = Tree { spot, is_alive: line.is_alive }
+    edit tree = imported.get_or_insert(line.tag, Tree { spot, is_alive: line.is_alive })
+    if not tree.can_be_marked(line.is_alive) { is_allowed = false }
+    tree.is_alive = line.is_alive
     input.add("{line.tag} {spot.text()} {status_word(line.is_alive)}\n")
   }
 
@@ -965,6 +1030,63 @@ test "imports agree with a plain map" (land: Land, imports: List<List<Line>>) wi
       // The first few lines are likelier than all of them to be accepted.
       check_import(land, edit trees, lines.first_items(3))
       check_import(land, edit trees, lines)
+    }
+  })
+}
+
+fn check_survival(trees: Map<Int, Tree>, from: Day, to: Day, a: Spot, b: Spot) {
+  search = "{dates[from]} {dates[to]} --within {a.text()} {b.text()}"
+  verdicts =
+    trees.values().filter(tree => tree.spot.is_between(a, b)).map(tree => tree.verdict(from, to))
+  var line = "{verdicts.size} planted"
+  for name in ["alive", "dead", "dead earlier", "unchecked"] {
+    line.add(", {verdicts.count(verdict => verdict == name)} {name}")
+  }
+
+  if verdicts.has("alive") or verdicts.has("dead") {
+    tenths = 1000 * verdicts.count(verdict => verdict == "alive")
+      / verdicts.count(verdict => verdict != "unchecked")
+    line.add(", {tenths / 10}.{tenths % 10}% survival")
+  }
+
+  expect grove("survival {search}") == "{line}\n"
+  expect grove("unchecked {search}") == model_lines(
+    trees,
+    tree => tree.spot.is_between(a, b) and tree.verdict(from, to) == "unchecked",
+  )
+}
+
+data Visit { day: Day, sightings: [Sighting; 6], action: Action, line: Line }
+
+test "surveys among the other commands agree with a plain map" (
+  land: Land,
+  first: [Offset; 8],
+  visits: List<Visit>,
+  a: Offset,
+  b: Offset,
+) with scenarios {
+  set_time_limit(120s)
+  on_new_machine(() => {
+    _ = grove("init {land.southwest().text()} {land.northeast().text()} --capacity {land.capacity}")
+    var trees = Map<Int, Tree>()
+    for tag, offset in first { check_action(land, edit trees, :plant(tag, offset)) }
+    for visit in visits {
+      check_action(land, edit trees, survey_of(trees, visit.day, visit.sightings))
+      check_action(land, edit trees, visit.action)
+      check_import(land, edit trees, [visit.line])
+    }
+
+    for tag, tree in trees {
+      expect grove("history {tag}") == tree.findings().map(finding => "{finding}\n").join("")
+    }
+
+    check_search(trees, land.southwest(), land.northeast())
+    for to in 0..4 {
+      for from in 0..=to {
+        check_survival(trees, from, to, land.southwest(), land.northeast())
+      }
+
+      check_survival(trees, 0, to, land.spot(a), land.spot(b))
     }
   })
 }
