@@ -754,6 +754,97 @@ test "two people can't start different registers in one folder" with scenarios {
   on_new_machine(() => check_concurrent("plot init 0 0 10 10", "plot init 1 1 5 5"))
 }
 
+const histories: List<Text> = ["plot history 1", "plot history 2"]
+
+fn survey_twice() {
+  _ = grove("survey 2025-06-12", "1 dead\n2 alive")
+  _ = grove("survey 2026-06-10", "1 alive\n2 dead")
+}
+
+fn expect_both_surveys() {
+  expect grove("history 1") == "2025-06-12 dead\n2026-06-10 alive\n"
+  expect grove("history 2") == "2025-06-12 alive\n2026-06-10 dead\n"
+}
+
+test "a survey of two squares survives any crash" with scenarios {
+  set_time_limit(120s)
+  with_register(three, () => {
+    survey_twice()
+    check_all_or_nothing(
+      "plot survey 2026-06-10",
+      input: "1 none\n2 alive\n3 dead",
+      reads: histories + ["plot survival 2026-06-10 2026-06-10 --within 6 6 10 10"],
+    )
+    expect grove("history 1") == "2025-06-12 dead\n"
+    expect grove("history 2") == "2025-06-12 alive\n2026-06-10 alive\n"
+  })
+}
+
+test "findings survive any crash in a split or a rejoin" with scenarios {
+  set_time_limit(120s)
+  (setup, command) =
+    each<(List<Text>, Text)>((three[..2], three[2]), (three + ["move 1 10 10"], "move 2 10 10"))
+  with_register(setup, () => {
+    survey_twice()
+    check_all_or_nothing("plot {command}", reads: histories + ["plot list"])
+    expect_both_surveys()
+  })
+}
+
+test "another survey after a crash keeps all or none of the interrupted one" with scenarios {
+  set_time_limit(120s)
+  with_register(three, () => {
+    var is_acknowledged = false
+    simulate(() => {
+      outcome = run_command("plot survey 2026-06-10", input: "1 alive\n2 dead")
+      is_acknowledged = outcome.exit_code == 0
+    })
+
+    was_seen = grove("history 1") != ""
+    _ = grove("survey 2025-06-12", "1 dead\n2 alive")
+    power_loss()
+    if is_acknowledged or was_seen {
+      expect_both_surveys()
+    } else {
+      expect grove("history 1") == "2025-06-12 dead\n"
+        and grove("history 2") == "2025-06-12 alive\n"
+    }
+  })
+}
+
+test "a change that was interrupted before there were findings is finished by a survey"
+    with scenarios {
+  with_register(three[..2], () => {
+    interrupt(three[2], "3 10 10 alive", ["square", "square-ne"])
+    _ = grove("survey 2026-06-10", "3 dead")
+    expect grove("show 3") == "3 10.00 10.00 dead\n" and grove("squares") == four_squares
+  })
+}
+
+test "a parent that has a finding which its children lack isn't removed" with scenarios {
+  with_register(three[..2], () => {
+    _ = grove("survey 2026-06-10", "1 alive")
+    parent = contents("square.txt")
+    _ = grove("survey 2026-06-10", "1 none")
+    _ = grove(three[2])
+    write_file("plot/square.txt", parent)
+    expect_error("recover", 4, "square.txt: it disagrees with the active squares about seedling 1")
+  })
+}
+
+test "a survey and another command at once act as if one ran after the other" with scenarios {
+  set_time_limit(120s)
+  other = each("survey 2025-06-12", "survey 2026-06-10", "mark 1 alive", "move 1 9 1", three[2])
+  with_register(three[..2], () => {
+    check_concurrent(
+      "plot survey 2026-06-10",
+      "plot {other}",
+      first_input: "1 dead\n2 dead",
+      second_input: "1 alive\n2 none",
+    )
+  })
+}
+
 // The model's land is a few centimeters wide, so that seedlings often share a position or stand on
 // a boundary. All of its numbers are in centimeters.
 type Centimeters = Int where 0 <= it <= 8
