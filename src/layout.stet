@@ -89,6 +89,10 @@ pub fn arrange(
   var shares = share_out(square, seedlings)
   var sheets = List<Sheet>()
   for at, corner in Corner.all {
+    invariant every later in at..4 {
+      shares[later] == all.filter(each => square.quarter(Corner.all[later]).holds(each.position))
+    }
+
     invariant every position: Position {
       sheets.count(sheet => sheet.square.holds(position))
         == if is_in_first_quarters(square, at, position) { 1 } else { 0 }
@@ -116,6 +120,7 @@ pub fn arrange(
 
     quarter = square.quarter(corner)
     inside = replace(edit shares[at], [])
+    prove inside == all.filter(each => quarter.holds(each.position))
     sheets += arrange(quarter, inside, capacity, were_active.filter(each => quarter.encloses(each)))
   }
 
@@ -126,10 +131,19 @@ pub fn arrange(
 // a filter for each.
 fn share_out(square: Square, take seedlings: List<Seedling>) -> [List<Seedling>; 4] {
   require square.can_split()
+  proved require every each in seedlings { square.holds(each.position) }
+  claim every at, corner in Corner.all {
+    result[at] == (old seedlings).filter(each => square.quarter(corner).holds(each.position))
+  }
 
   middle = square.quarter(:ne)
   var shares: [List<Seedling>; 4] = [[], [], [], []]
-  for each in take seedlings {
+  for done, each in take seedlings {
+    invariant every at, corner in Corner.all {
+      shares[at]
+        == (old seedlings)[..done].filter(one => square.quarter(corner).holds(one.position))
+    }
+
     (is_east, is_north) = (each.position.x >= middle.west, each.position.y >= middle.south)
     shares[Int(is_east) + 2 * Int(is_north)].push(each)
   }

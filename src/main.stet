@@ -8,7 +8,7 @@ import ./geometry { Coordinate, Position, Rectangle }
 import ./history { Date }
 import ./layout { Capacity }
 import ./recovery { Recovered }
-import ./register { Refusal }
+import ./register { Refusal, Register }
 import ./seedling { Seedling, Status, Tag, Totals }
 import ./store
 import ./survival { Period, Survival }
@@ -26,6 +26,9 @@ claim never uses files except [
 
 // And nothing works out the register from them in any other way.
 claim never uses recovery.recover except [store.load]
+
+// No command replaces a whole seedling, which could lose its findings.
+claim never uses Register.put except [store.load, Register.plant, Register.move, Register.mark]
 
 // Keeps a register of seedlings in FOLDER, as one text file for each map square. X and Y are
 // meters east and north.
@@ -73,6 +76,9 @@ fn period_between(from: Date, to: Date) -> Period {
 }
 
 fn run(folder: Path, command: Command) {
+  // Only a survey records findings, and only for its own date.
+  claim before Register.survey(_, surveyed, _) { command == :survey(surveyed) }
+
   match command {
     :init(x1, y1, x2, y2, init) => {
       land = Rectangle.between(Position { x: x1, y: y1 }, Position { x: x2, y: y2 })

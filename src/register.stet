@@ -123,10 +123,28 @@ pub fn Register.mark(edit self, tag: Tag, status: Status) {
 }
 
 pub fn Register.survey(edit self, date: Date, observations: [Observation]) {
-  for seen in observations {
+  claim @grew_from(old self) and every tag, _ in @by_tag { (old @by_tag).has(tag) }
+  claim succeeds == every seen in observations { (old @by_tag).has(seen.tag) }
+  claim if succeeds {
+    every tag, was in old @by_tag { is_surveyed(was, @by_tag[tag], date, observations) }
+  }
+
+  for at, seen in observations {
+    invariant every tag: Tag { @by_tag.has(tag) == (old @by_tag).has(tag) }
+    invariant every tag, was in old @by_tag {
+      is_surveyed(was, @by_tag[tag], date, observations[..at])
+    }
+
     edit seedling = @by_tag.get(seen.tag) else fail Refusal.unknown_in_survey(seen)
     seedling.history.record(date, seen.status)
   }
+}
+
+// The seedling's last line gives its finding for the date, and nothing else about it changes.
+spec fn is_surveyed(was: Seedling, now: Seedling, date: Date, observations: [Observation]) -> Bool {
+  at = observations.find_last_where(seen => seen.tag == was.tag) else return now == was
+  now == Seedling { ..was, history: now.history }
+    and now.history.follows(was.history, date, observations[at].status)
 }
 
 pub proof fn values_are_listed_once(register: Register, seedlings: [Seedling]) {

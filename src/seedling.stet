@@ -16,7 +16,14 @@ pub data Seedling {
   history: History = History.new(),
 }
 
-pub fn Seedling.status(self) -> Status { @history.latest()?.status else @marked }
+pub fn Seedling.status(self) -> Status {
+  claim if @history.findings().is_empty() { result == @marked }
+  claim every latest in @history.findings() {
+    if every other in @history.findings() { other.date <= latest.date } { result == latest.status }
+  }
+
+  @history.latest()?.status else @marked
+}
 
 pub fn Seedling.counts_as(self, status: Status, area: Rectangle) -> Bool {
   @status() == status and area.holds(@position)

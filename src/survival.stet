@@ -1,6 +1,6 @@
 // Survival as it was seen between two dates.
-import ./history { Date, History }
-import ./seedling { Seedling }
+import ./history { Date, Finding, History }
+import ./seedling { Seedling, Status }
 
 // A period includes both of its dates.
 pub data Period { from: Date, to: Date } where from <= to
@@ -9,6 +9,17 @@ pub type Verdict = alive | dead | dead_earlier | unchecked
 
 // Crews don't revisit the dead, so only that finding still counts in a later period.
 pub fn Period.verdict(self, history: History) -> Verdict {
+  claim every latest: Finding {
+    if history.ends_with(latest, @to) {
+      (result == :alive) == (latest.date >= @from and latest.status == :alive)
+        and (result == :dead) == (latest.date >= @from and latest.status == :dead)
+        and (result == :dead_earlier) == (latest.date < @from and latest.status == :dead)
+    }
+  }
+
+  // Nothing is said of a seedling that nobody had seen.
+  claim result == :unchecked or any each in history.findings() { each.date <= @to }
+
   latest = history.latest_by(@to) else return :unchecked
   match latest.status {
     :alive => if latest.date >= @from { :alive } else { :unchecked }
@@ -16,7 +27,21 @@ pub fn Period.verdict(self, history: History) -> Verdict {
   }
 }
 
+pub proof fn a_later_survey_is_ignored(
+  period: Period,
+  was: History,
+  now: History,
+  date: Date,
+  status: Status?,
+) {
+  require now.follows(was, date, status), date > period.to
+
+  claim period.verdict(now) == period.verdict(was)
+}
+
 pub fn Period.unchecked(self, take seedlings: List<Seedling>) -> List<Seedling> {
+  claim result == (old seedlings).filter(each => @verdict(each.history) == :unchecked)
+
   seedlings.retain(each => @verdict(each.history) == :unchecked)
   seedlings
 }
@@ -24,6 +49,20 @@ pub fn Period.unchecked(self, take seedlings: List<Seedling>) -> List<Seedling> 
 pub data Survival { alive: Size, dead: Size, dead_earlier: Size, unchecked: Size }
 
 pub fn Survival.during(period: Period, seedlings: [Seedling]) -> Survival {
+  claim result.alive == seedlings.count(each => period.verdict(each.history) == :alive)
+  claim result.dead == seedlings.count(each => period.verdict(each.history) == :dead)
+  claim result.dead_earlier
+    == seedlings.count(each => period.verdict(each.history) == :dead_earlier)
+
+  // No seedling is left out or counted twice.
+  claim result.alive + result.dead + result.dead_earlier + result.unchecked == seedlings.size
+
+  // A funder is never told of more living seedlings than were seen alive between the dates.
+  claim result.alive <= seedlings.count(each => {
+    each.history.findings()
+      .any(seen => seen.status == :alive and period.from <= seen.date <= period.to)
+  })
+
   Survival {
     alive: seedlings.count(each => period.verdict(each.history) == :alive),
     dead: seedlings.count(each => period.verdict(each.history) == :dead),
