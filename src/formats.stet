@@ -9,7 +9,7 @@
 import crc
 import time
 import ./geometry { Coordinate, Corner, Meters, Position, Rectangle, Square }
-import ./history { Date }
+import ./history { Date, Finding, History }
 import ./layout { Capacity, Sheet }
 import ./register { Observation }
 import ./seedling { Seedling, Status, Tag }
@@ -71,19 +71,16 @@ pub fn parse_seedling(line: Str) -> Seedling? {
 // A repair by hand may leave the findings in any order.
 fn parse_saved_line(line: Str) -> Seedling? {
   var words = line.words()
-  var seedling = Seedling {
-    tag: try Tag.of(try (try words.next()).to_int()),
-    position: try parse_position(try words.next(), try words.next()),
-    marked: try Status.from_name(try words.next()),
-  }
-
+  tag = try Tag.of(try (try words.next()).to_int())
+  position = try parse_position(try words.next(), try words.next())
+  marked = try Status.from_name(try words.next())
+  var findings = List<Finding>()
   while words.next() is some(day) {
     date = try Date.of(try time.Date.parse(day))
-    if seedling.history.has_date(date) { return none }
-    seedling.history.record(date, try Status.from_name(try words.next()))
+    findings.push(Finding { date, status: try Status.from_name(try words.next()) })
   }
 
-  seedling
+  Seedling { tag, position, marked, history: try History.from_findings(findings) }
 }
 
 pub fn parse_observation(line: Str, number: Int) -> Observation? {

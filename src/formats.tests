@@ -52,6 +52,13 @@ test "findings that were repaired by hand may be in any order" {
     == sealed(pending_heading, "17 0.00 0.00 dead 2025-06-12 dead 2026-06-10 alive\n")
 }
 
+test "a seedling can have a finding for every day" {
+  first = time.Date.of(1900, 1, 1) else panic("that's a day")
+  days = first.through(time.Date.of(2099, 12, 31) else panic("that's a day"))
+  text = sealed(pending_heading, "17 0.00 0.00 dead{days.map(day => " {day} alive").join("")}\n")
+  expect pending_text(parse_pending(text)) == text
+}
+
 test "a complete file is refused if a finding is wrong, or two have one date" {
   findings = each(
     "2026-06-10",

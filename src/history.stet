@@ -20,6 +20,19 @@ pub type History { shared_findings: Frozen<List<Finding>>? = none }
 
 pub fn History.new() -> History { History {} }
 
+// Takes the findings in any order. Returns none if two have one date.
+pub fn History.from_findings(take findings: List<Finding>) -> History? {
+  claim if result is some(history) { is_permutation(history.findings(), old findings) }
+
+  if findings.is_empty() { return History {} }
+  findings.sort_by(each => each.date)
+  for at in 1..findings.size {
+    if findings[at - 1].date == findings[at].date { return none }
+  }
+
+  History { shared_findings: Frozen.of(findings) }
+}
+
 pub fn History.findings(self) -> [Finding] {
   if @shared_findings is some(findings) { findings.value } else { [] }
 }
@@ -52,8 +65,6 @@ pub fn History.latest_by(self, date: Date) -> Finding? {
 
   @findings().last_where(each => each.date <= date)
 }
-
-pub fn History.has_date(self, date: Date) -> Bool { @findings().any(each => each.date == date) }
 
 // It's the earlier history, with just that status for the date, and all its other findings.
 pub spec fn History.follows(self, was: History, date: Date, status: Status?) -> Bool {
