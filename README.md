@@ -24,18 +24,39 @@ Build it with `stet release -o out/grove`, and put out/ on your PATH.
     square-nw.txt 0.00 81.92 81.92 0
     square-ne.txt 81.92 81.92 81.92 0
 
+A survey records what a crew found on one date, and `survival` counts only what was seen.
+
+    $ printf '1 alive\n2 dead\n' | grove hill survey 2025-06-12
+    $ printf '1 alive\n3 none\n' | grove hill survey 2026-06-10   # none withdraws that date's finding
+    $ grove hill history 1
+    2025-06-12 alive
+    2026-06-10 alive
+    $ grove hill survival 2026-06-01 2026-06-30   # both dates are included. It takes --within too
+    3 planted, 1 alive, 0 dead, 1 dead earlier, 1 unchecked, 50.0% survival
+    $ grove hill unchecked 2026-06-01 2026-06-30  # what's left for the crew
+    3 40.00 45.00 alive
+
+Each seedling is judged by its latest finding up to the second date. If that's before the first, it's
+dead earlier if it was dead, and otherwise unchecked. Survival is alive ÷ (alive + dead + dead
+earlier). `show`, `list` and `totals` give a seedling's latest finding, if it has any, and `mark` and
+`import` can't contradict that. To correct a finding, enter a survey of its date again.
+
 The exit code is 1 if a request is refused, 2 for a wrong command line, 3 if the folder or the input
 can't be read or written, and 4 if a file is damaged or missing. It's 101 if the output can't be
 written, or 141 if that's a closed pipe. A change that exits with 0 is on the disk. If you aren't
 sure that a command finished, it's safe to repeat it.
 
-With a million seedlings, a change took 0.6 s and 220 MB, since it reads every square. Totals for
-one hectare took 0.02 s, since they read only the squares that it touches.
+With a million seedlings, a change took 0.6 s and 250 MB, since it reads every square. Totals for
+one hectare took 0.02 s, since they read only the squares that it touches. After five surveys of them
+all, a change took 1.3 s and 520 MB, `survival` 0.9 s, and a sixth survey 7 s and 1.1 GB.
 
 ## The files, and what a crash leaves
 
 register.txt has the land and the capacity. A square's file is named for the quarters that lead to
 it, as in square-nw-se.txt, and has a line for each seedling. Every file ends with a checksum.
+
+A seedling's line has its tag, its position, the status that `plant`, `mark` or `import` last
+recorded, and then any findings, as in `1 10.00 10.00 alive 2025-06-12 alive 2026-06-10 dead`.
 
 A change saves its seedlings in pending.txt, writes the new squares, removes the old ones, and then
 removes pending.txt. So a crash may leave parents beside their children. The children count if all
@@ -51,7 +72,7 @@ replaces a newer one isn't noticed.
 ## What's proved
 
 The proofs are about the seedlings that each file holds. They stop at the text of the files, and at
-what the disk does with it.
+what the disk does with it. A seedling includes its findings, so whatever keeps it keeps them too.
 
 **Squares** (src/layout.stet, src/takeover.stet)
 - The squares that are chosen by splitting and rejoining leave no gap and don't overlap. Each
@@ -85,6 +106,17 @@ what the disk does with it.
 - `init` writes a square only after it has found the folder unused. In any other folder it writes
   just register.txt, and only if recovery accepts the squares with those settings.
 
+**Surveys** (src/history.stet, src/register.stet, src/survival.stet)
+- A seedling has at most one finding for each date. Its status is that of the latest, or as it was
+  marked if it has none. A mark of a known seedling is refused just if it contradicts the latest.
+- A survey in memory is refused just if it has an unknown tag. Otherwise each tag's last line sets or
+  withdraws its finding for that date, and nothing else changes. No other command makes a survey, and
+  planting, moving and marking keep a known seedling's findings.
+- Recording two different dates for a seedling gives the same history in either order.
+- `survival` judges each seedling that it's given by the latest finding on or before TO, so a later
+  one changes nothing. It counts each once, and as alive only if it was found alive between the
+  dates. `unchecked` picks just those that it counts as unchecked.
+
 **Searches** (src/search.stet, src/seedling.stet)
 - If a search and a reading of every square both succeed, they find the same seedlings in the
   rectangle. Skipping squares never makes consistent files look inconsistent.
@@ -93,19 +125,22 @@ what the disk does with it.
 ## What's only tested
 
 - That a kill, a power cut or a failing disk leaves the folder as it was, or in one of the states
-  above. That's simulated at the file operations of splits, rejoins and moves, of a `recover` or a
-  change that follows a crash, and of setting a file aside. The built program is also killed as it
-  runs.
+  above. That's simulated at the file operations of splits, rejoins, moves and surveys, of a
+  `recover` or a change that follows a crash, and of setting a file aside. The built program is also
+  killed as it runs.
 - That the lock is held to the end, so that simultaneous commands take turns.
 - The names and the text of the files: that what's written reads back, and that a damaged file is
   seen to be incomplete.
 - Which file a report of damage names, and which folders `init` takes for unused.
 - That the change a command asks for is the one that's planned, how an import applies its lines, and
   the command line and what's printed.
+- Reading a survey's lines, that `survival` and `unchecked` are given the rectangle's seedlings, and
+  the percentage.
 - The exact point at which a square splits or rejoins.
 
-Planting, moving, marking, importing and searching are also compared with a plain model, on small
-lands of different shapes, places and capacities, and the commands are run on a million seedlings.
+Planting, moving, marking, importing, surveying and searching are also compared with a plain model,
+on small lands of different shapes, places and capacities. The commands are run on a million
+seedlings, which are surveyed five times.
 
 ## What's checked as it runs
 
