@@ -1,8 +1,9 @@
 # Notes
 
 ## Open questions about the spec
-- **Should `survival` leave out seedlings that were planted after TO?** It can't, since planting has
-  no date. They count as planted and unchecked, which doesn't affect the percentage.
+- **Should `remove` take out a seedling that has findings?** For now it's refused, since its findings
+  would go with it, and rule 8 lets only a survey remove one. Once surveys have withdrawn them with
+  `none`, it can be removed. To allow it in one step, rule 8 would need an exception.
 
 ## Rules that must always hold
 1. A power cut never loses a seedling or counts one twice. A change that was reported as done
@@ -19,6 +20,8 @@
    dated after TO never changes `survival FROM TO`.
 10. `survival` counts each seedling in the rectangle exactly once, and as alive only if it was found
     alive between those dates.
+11. A removal takes out just the seedling that's named. Every other one stays as it was, even at the
+    same position.
 
 ## Other rules
 - A position is meters east and north on a flat grid, such as UTM. It has at most two decimal places,
@@ -28,7 +31,9 @@
 - A square is crowded if it has more seedlings than the capacity. Four neighbors are sparse if they
   have at most half the capacity together. Findings don't count toward either.
 - The land includes its edges. A seedling can't be planted or moved outside it.
-- No command removes a seedling, or changes the land or the capacity.
+- No command changes the land or the capacity, and only `remove` takes a seedling out.
+- A seedling can be removed whether it's marked alive or dead, but not while it has a finding. Its tag
+  is then unknown, so removing it again is refused, and it can be planted anywhere on the land.
 - A square includes its west and south edges, so a seedling on a boundary belongs to the square
   that's east or north of it.
 - The first square starts at the land's southwest corner, and its side is the smallest power of two
@@ -49,10 +54,11 @@
   even if a later line agrees.
 - `survival` judges a seedling by its latest finding on or before TO. If that's before FROM, the
   seedling is dead earlier if it says dead, and otherwise unchecked, as it is with no such finding.
+- Planting has no date, so a seedling that was planted after TO counts as planted and unchecked.
 - Survival is rounded down to a tenth of a percent. It isn't shown if alive and dead are both 0, even
   if some were dead earlier.
 - In a file that's repaired by hand, a seedling's findings may be in any order. Two for one date are
-  damage.
+  damage. So is a pending.txt that both lists a seedling and removes it.
 - A command waits for any other that's changing the register.
 - A damaged square stops every change. A search of a rectangle that doesn't touch it still works,
   unless a square is missing too, or parent and child files lie side by side.
