@@ -5,6 +5,22 @@ import ./register { Register }
 import ./seedling { Seedling, Tag }
 import ./takeover
 
+// A change, as pending.txt records it: the seedlings that it sets, and the tags that it takes out.
+pub data Pending { seedlings: List<Seedling> = [], removed: Set<Tag> = Set() }
+
+pub fn Pending.is_empty(self) -> Bool { @seedlings.is_empty() and @removed.is_empty() }
+
+// It doesn't say two things about one tag.
+pub spec fn Pending.is_consistent(self) -> Bool {
+  @seedlings.all_distinct(each => each.tag)
+    and every each in @seedlings { not @removed.has(each.tag) }
+}
+
+// The file may give its seedlings back in another order.
+pub spec fn Pending.matches(self, other: Pending) -> Bool {
+  is_permutation(@seedlings, other.seedlings) and @removed == other.removed
+}
+
 pub data Contents {
   // The squares whose files are complete, whether or not they're active.
   complete: Set<Square>,
@@ -13,7 +29,7 @@ pub data Contents {
   sheets: Map<Square, List<Seedling>>,
 
   // A change that's recorded, but may not have reached every square. It overrides their files.
-  pending: List<Seedling>,
+  pending: Pending,
 }
 
 pub spec fn Contents.was_all_read(self) -> Bool {
@@ -32,13 +48,13 @@ pub spec fn Contents.has_saved(self, sheet: Sheet) -> Bool {
 }
 
 pub spec fn Contents.overrides(self, tag: Tag) -> Bool {
-  any each in @pending { each.tag == tag }
+  @pending.removed.has(tag) or any each in @pending.seedlings { each.tag == tag }
 }
 
 pub fn Contents.pending_tags(self) -> Set<Tag> {
   claim every tag: Tag { result.has(tag) == @overrides(tag) }
 
-  Set.of(@pending.map(each => each.tag))
+  Set.of(@pending.seedlings.map(each => each.tag)).union(@pending.removed)
 }
 
 pub spec fn Contents.lists(self, square: Square, seedling: Seedling) -> Bool {
@@ -48,7 +64,7 @@ pub spec fn Contents.lists(self, square: Square, seedling: Seedling) -> Bool {
 // Whether some file has the seedling, and nothing overrides it there. It's the same whichever
 // squares are active.
 pub spec fn Contents.records(self, seedling: Seedling) -> Bool {
-  @pending.has(seedling)
+  @pending.seedlings.has(seedling)
     or (not @overrides(seedling.tag) and any _, seedlings in @sheets { seedlings.has(seedling) })
 }
 
@@ -69,7 +85,7 @@ pub spec fn Contents.agrees(self, square: Square, register: Register) -> Bool {
 // The files cover the land, and don't contradict each other.
 pub spec fn Contents.is_consistent(self, land: Rectangle) -> Bool {
   takeover.is_complete(Square.around(land), @complete)
-    and @pending.all_distinct(each => each.tag)
+    and @pending.is_consistent()
     and @could_be_a_register(land)
     and every square in @complete {
       every seedling: Seedling {

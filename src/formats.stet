@@ -5,9 +5,11 @@
 //     17 12.50 700.00 alive
 //     end 17be6701
 //
-// A seedling's findings follow on its line, as in `17 12.50 700.00 alive 2026-06-10 dead`.
+// A seedling's findings follow on its line, as in `17 12.50 700.00 alive 2026-06-10 dead`. In
+// pending.txt, a line such as `17 removed` takes a seedling out.
 import crc
 import time
+import ./contents { Pending }
 import ./geometry { Coordinate, Corner, Meters, Position, Rectangle, Square }
 import ./history { Date, Finding, History }
 import ./layout { Capacity, Sheet }
@@ -83,6 +85,11 @@ fn parse_saved_line(line: Str) -> Seedling? {
   Seedling { tag, position, marked, history: try History.from_findings(findings) }
 }
 
+fn parse_removal(line: Str) -> Tag? {
+  [tag, "removed"] = line.words().list() else return none
+  Tag.of(try tag.to_int())
+}
+
 pub fn parse_observation(line: Str, number: Int) -> Observation? {
   [tag, word] = line.words().list() else return none
   status = Status.from_name(word)
@@ -143,16 +150,15 @@ fn seedling_lines(seedlings: [Seedling]) -> Text {
   lines
 }
 
+fn seedling_on(file: Str, at: Size, line: Str) -> Seedling {
+  parse_saved_line(line) else fail Damage { file, problem: "line {at + 2} isn't a seedling" }
+}
+
 fn parse_seedlings(file: Str, heading: Str, bytes: [u8]) -> List<Seedling> {
   lines = unsealed(file, heading, bytes)
   var seedlings = List<Seedling>()
   seedlings.reserve(lines.size)
-  for at, line in lines {
-    seedling = parse_saved_line(line)
-      else fail Damage { file, problem: "line {at + 2} isn't a seedling" }
-    seedlings.push(seedling)
-  }
-
+  for at, line in lines { seedlings.push(seedling_on(file, at, line)) }
   seedlings
 }
 
@@ -180,12 +186,23 @@ pub fn is_empty_sheet(bytes: [u8]) -> Bool {
   is_complete(bytes) and bytes.count(byte => byte == '\n') == 2
 }
 
-pub fn pending_text(seedlings: [Seedling]) -> Text {
-  sealed(pending_heading, seedling_lines(seedlings))
+pub fn pending_text(pending: Pending) -> Text {
+  var lines = seedling_lines(pending.seedlings)
+  for tag in pending.removed.keys().sorted() { lines.add("{tag} removed\n") }
+  sealed(pending_heading, lines)
 }
 
-pub fn parse_pending(bytes: [u8]) -> List<Seedling> {
-  parse_seedlings(pending_name, pending_heading, bytes)
+pub fn parse_pending(bytes: [u8]) -> Pending {
+  var pending = Pending {}
+  for at, line in unsealed(pending_name, pending_heading, bytes) {
+    if parse_removal(line) is some(tag) {
+      pending.removed.add(tag)
+    } else {
+      pending.seedlings.push(seedling_on(pending_name, at, line))
+    }
+  }
+
+  pending
 }
 
 pub fn settings_text(settings: Settings) -> Text {

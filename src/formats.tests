@@ -76,8 +76,26 @@ test "a complete file is refused if a finding is wrong, or two have one date" {
   }
 }
 
-test "any seedlings and settings read back" (seedlings: List<Seedling>, settings: Settings) {
-  expect parse_pending(pending_text(seedlings)) == seedlings.sorted_by(seedling => seedling.tag)
+test "only pending.txt can say that a seedling is removed" {
+  text = sealed(pending_heading, "17 12.50 700.00 alive\n9 removed\n41 removed\n")
+  expect pending_text(Pending { seedlings: [planted], removed: Set.of([41, 9]) }) == text
+
+  wrong = each("removed", "-1 removed", "41 removed 9", "41 0 0 removed", "41 gone")
+  expect parse_pending(sealed(pending_heading, "9 removed\n{wrong}\n")) fails Damage {
+    problem: "line 3 isn't a seedling",
+    ..,
+  }
+
+  square_text = sealed(square_heading(northwest), "41 removed\n")
+  expect parse_sheet("f", northwest, square_text) fails Damage {
+    problem: "line 2 isn't a seedling",
+    ..,
+  }
+}
+
+test "any seedlings and settings read back" (pending: Pending, settings: Settings) {
+  expect parse_pending(pending_text(pending))
+    == Pending { ..pending, seedlings: pending.seedlings.sorted_by(seedling => seedling.tag) }
   expect parse_settings(settings_text(settings)) == settings
 }
 

@@ -1,4 +1,5 @@
 // These tests run the real main on a simulated machine.
+import crc
 import server/scenarios {
   CommandResult, check_all_or_nothing, check_concurrent, power_loss, read_file, remove_file,
   run_command, write_file,
@@ -281,8 +282,8 @@ const one_square = "square.txt 0.00 0.00 10.24 3\n"
 fn contents(name: Str) -> Text { read_file("plot/{name}") else panic("{name} is missing") }
 
 fn write_pending(line: Str) {
-  seedling = formats.parse_seedling(line) else panic("that's a seedling")
-  write_file("plot/pending.txt", formats.pending_text([seedling]))
+  text = "pending\n{line}\n"
+  write_file("plot/pending.txt", "{text}end {crc.crc32(0, text).hex(8)}\n")
 }
 
 // Puts the parent of `three` back beside its four children.
@@ -355,6 +356,17 @@ test "a parent that disagrees with its children isn't removed" with scenarios {
     command = each("recover", "totals --within 9 9 10 10")
     expect_error(command, 4, "square.txt: it disagrees with the active squares about seedling 1")
     expect read_file("plot/square.txt") is not none
+  })
+}
+
+test "a pending removal counts at once, and the next change finishes it" with scenarios {
+  with_register(three, () => {
+    write_pending("2 removed")
+    expect grove("list --within 5 5 10 10") == "3 10.00 10.00 alive\n"
+    expect_error("show 2", 1, "there's no seedling 2")
+    _ = grove(each("recover", "mark 1 alive"))
+    expect read_file("plot/pending.txt") is none and not contents("square-ne.txt").contains("\n2 ")
+    expect grove("list") == "1 0.00 0.00 alive\n3 10.00 10.00 alive\n"
   })
 }
 

@@ -1,25 +1,25 @@
 // Decides which files a change writes and removes. The store module carries that out.
 part proofs/plan
 
-import ./contents { Contents }
+import ./contents { Contents, Pending }
 import ./formats { Settings }
 import ./geometry { Position, Rectangle, Square }
 import ./layout { Capacity, Sheet }
 import ./recovery { Files, Recovered }
 import ./register { Register }
-import ./seedling { Seedling }
+import ./seedling { Seedling, Tag }
 import ./takeover
 
 // What it takes to bring the folder up to date.
 pub data Plan {
-  pending: List<Seedling>,
+  pending: Pending,
   set_aside: List<Square>,
   write: List<Sheet>,
   remove: List<Square>,
 }
 
 pub fn Plan.new(capacity: Capacity, found: Recovered, changed: Register) -> Plan {
-  proved require found.contents.was_all_read() and changed.grew_from(found.register)
+  proved require found.contents.was_all_read() and changed.land == found.register.land
 
   // Wherever a crash stops it, the files give the changed register, and they're consistent. That's
   // so even if an older file had been put back by hand.
@@ -38,8 +38,13 @@ pub fn Plan.new(capacity: Capacity, found: Recovered, changed: Register) -> Plan
 
   // Every new or changed seedling is recorded as pending, and so is each that still was.
   claim every tag, seedling in changed.by_tag {
-    result.pending.has(seedling)
+    result.pending.seedlings.has(seedling)
       or (found.register.by_tag.get(tag) == seedling and not found.contents.overrides(tag))
+  }
+
+  // The same goes for removals, and no other tag is recorded as removed.
+  claim every tag: Tag {
+    result.pending.removed.has(tag) == is_removed(tag, found, changed)
   }
 
   // So with nothing to record, the pending.txt that's there needn't be replaced.
@@ -58,7 +63,7 @@ pub fn Plan.new(capacity: Capacity, found: Recovered, changed: Register) -> Plan
   claim result.set_aside == found.incomplete
 
   seedlings = changed.by_tag.values()
-  pending = to_record(seedlings, found)
+  pending = Pending { seedlings: to_record(seedlings, found), removed: to_remove(found, changed) }
   sheets = layout.arrange(Square.around(changed.land), seedlings, capacity, found.active)
   kept = Set.of(sheets.map(sheet => sheet.square))
   plan = Plan {
@@ -70,15 +75,22 @@ pub fn Plan.new(capacity: Capacity, found: Recovered, changed: Register) -> Plan
 
   prove plan.is_right(sheets, found, changed) by {
     register.values_are_listed_once(changed, changed.by_tag.values())
-    prove plan.pending.all_distinct(each => each.tag)
-    prove every each: Seedling { plan.pending.has(each) == is_pending(each, found, changed) }
+    prove plan.pending.seedlings.all_distinct(each => each.tag)
+    prove every each: Seedling {
+      plan.pending.seedlings.has(each) == is_pending(each, found, changed)
+    }
+
     prove every sheet in sheets { is_exact(sheet.square, sheet.seedlings, changed) }
   }
 
-  prove if found.contents.pending.first() is some(each) {
-    found.register.has(each)
-      and changed.by_tag.has(each.tag)
-      and is_pending(changed.by_tag[each.tag], found, changed)
+  prove every tag: Tag {
+    if found.contents.overrides(tag) {
+      if changed.by_tag.get(tag) is some(each) {
+        plan.pending.seedlings.has(each)
+      } else {
+        plan.pending.removed.has(tag)
+      }
+    }
   }
 
   prove every now: Contents {
@@ -138,6 +150,24 @@ spec fn is_pending(seedling: Seedling, found: Recovered, changed: Register) -> B
   changed.has(seedling) and is_in_doubt(seedling, found)
 }
 
+// Returns the tags that are no longer in use, but that some square's file may still list.
+fn to_remove(found: Recovered, changed: Register) -> Set<Tag> {
+  claim every tag: Tag { result.has(tag) == is_removed(tag, found, changed) }
+
+  var removed = found.contents.pending.removed.filter(tag => not changed.by_tag.has(tag))
+  for at in 0..found.register.by_tag.size {
+    tag = found.register.by_tag.key_at(at)
+    if not changed.has_tag_likely_at(tag, at) { removed.add(tag) }
+  }
+
+  removed
+}
+
+spec fn is_removed(tag: Tag, found: Recovered, changed: Register) -> Bool {
+  not changed.by_tag.has(tag)
+    and (found.register.by_tag.has(tag) or found.contents.pending.removed.has(tag))
+}
+
 // Each of the sheets is written unless it's there already, and every other file is removed.
 spec fn Plan.leaves(self, sheets: [Sheet], was: Contents) -> Bool {
   every sheet in sheets {
@@ -152,7 +182,7 @@ spec fn Plan.leaves(self, sheets: [Sheet], was: Contents) -> Bool {
 
 // What a crash may leave between the saving of pending.txt and its removal.
 pub spec fn Plan.is_underway(self, was: Contents, now: Contents) -> Bool {
-  is_permutation(now.pending, @pending) and @may_leave_squares(was, now)
+  now.pending.matches(@pending) and @may_leave_squares(was, now)
 }
 
 // Any of the new files may be in place. Once they all are, any of the unwanted ones may be gone.
@@ -183,7 +213,7 @@ pub proof fn a_crash_loses_nothing(
   changed: Register,
   left: Files,
 ) {
-  require changed.land == settings.land and changed.grew_from(found.register)
+  require changed.land == settings.land and found.register.land == settings.land
   require found.contents.was_all_read()
 
   claim if Plan(settings.capacity, found, changed) returns plan

@@ -1,7 +1,7 @@
 // Works out the register from whatever files are in its folder. It changes none of them.
 part proofs/recovery
 
-import ./contents { Contents }
+import ./contents { Contents, Pending }
 import ./formats { Damage, Settings }
 import ./geometry { Rectangle, Square }
 import ./register { Register }
@@ -94,7 +94,7 @@ pub fn Files.parse(self, root: Square) -> Contents {
   Contents {
     complete: Set.of(@listed.filter(square => sheets.has(square) or not @contents.has(square))),
     sheets,
-    pending: if @pending is some(bytes) { formats.parse_pending(bytes) } else { [] },
+    pending: if @pending is some(bytes) { formats.parse_pending(bytes) } else { Pending {} },
   }
 }
 
@@ -155,7 +155,8 @@ fn rebuild(land: Rectangle, contents: Contents, active: [Square]) -> Register {
   overridden = contents.pending_tags()
   var register = Register.new(land)
   register.reserve(active.sum(square => contents.sheets.get(square)?.size else 0))
-  add_new(edit register, contents.pending, Set(), formats.pending_name)
+  check_pending(contents.pending)
+  add_new(edit register, contents.pending.seedlings, Set(), formats.pending_name)
   for at, square in active {
     invariant register.land == land and has_gathered(register, contents, active[..at])
     invariant every done in active[..at] { repeats_none(contents, done) }
@@ -187,7 +188,7 @@ fn rebuild(land: Rectangle, contents: Contents, active: [Square]) -> Register {
 spec fn has_gathered(register: Register, contents: Contents, squares: [Square]) -> Bool {
   every each: Seedling {
     register.has(each)
-      == (contents.pending.has(each)
+      == (contents.pending.seedlings.has(each)
         or (not contents.overrides(each.tag)
           and any square in squares { contents.lists(square, each) }))
   }
@@ -237,6 +238,17 @@ fn add_new(edit register: Register, seedlings: [Seedling], overridden: Set<Tag>,
     }
 
     register.put(seedling) catch refusal { fail Damage { file, problem: refusal.message() } }
+  }
+}
+
+// Only a repair by hand could both list a seedling and remove it.
+fn check_pending(pending: Pending) {
+  claim succeeds == every each in pending.seedlings { not pending.removed.has(each.tag) }
+
+  disputed = pending.seedlings.first_where(each => pending.removed.has(each.tag)) else return
+  fail Damage {
+    file: formats.pending_name,
+    problem: "it both lists and removes seedling {disputed.tag}",
   }
 }
 

@@ -46,8 +46,25 @@ test "a pending move counts once, whichever of its squares were written" {
   stale: List<Seedling> = each([], [both[0]])
   arrived: List<Seedling> = each([], [moved])
   var files = files_of(children(stale + arrived))
-  files.pending = formats.pending_text([moved]).into_bytes()
+  files.pending = formats.pending_text(Pending { seedlings: [moved] }).into_bytes()
   expect recover(settings, files).register.by_tag.values() == [moved]
+}
+
+test "a pending removal overrides every file that still lists the seedling" {
+  old_or_new: List<List<Seedling>> = [both, both[1..]]
+  var files = files_of(parent(old_or_new[each(0, 1)]) + children(old_or_new[each(0, 1)]))
+  files.pending = formats.pending_text(Pending { removed: Set.of([1]) }).into_bytes()
+  expect recover(settings, files).register.by_tag.values() == both[1..]
+}
+
+test "a pending change can't both list a seedling and remove it" {
+  var files = files_of(parent(both))
+  pending = Pending { seedlings: both, removed: Set.of([2]) }
+  files.pending = formats.pending_text(pending).into_bytes()
+  expect recover(settings, files) fails Damage {
+    file: "pending.txt",
+    problem: "it both lists and removes seedling 2",
+  }
 }
 
 test "a missing or damaged square isn't taken for empty land" {

@@ -55,6 +55,12 @@ pub fn Register.has_likely_at(self, seedling: Seedling, at: Size) -> Bool {
   (at < @by_tag.size and @by_tag.value_at(at) == seedling) or @has(seedling)
 }
 
+pub fn Register.has_tag_likely_at(self, tag: Tag, at: Size) -> Bool {
+  claim result == @by_tag.has(tag)
+
+  (at < @by_tag.size and @by_tag.key_at(at) == tag) or @by_tag.has(tag)
+}
+
 pub fn Register.within(self, area: Rectangle) -> List<Seedling> {
   claim every each: Seedling {
     result.count_of(each) == if @has(each) and area.holds(each.position) { 1 } else { 0 }

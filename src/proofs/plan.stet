@@ -4,8 +4,9 @@ part of plan
 // If every file agrees with a register, then any of them that cover the land give that register.
 proof fn agreeing_files_give(contents: Contents, register: Register) {
   require takeover.is_complete(Square.around(register.land), contents.complete)
-  require contents.was_all_read(), contents.pending.all_distinct(each => each.tag)
-  require every each in contents.pending { register.has(each) }
+  require contents.was_all_read(), contents.pending.is_consistent()
+  require every each in contents.pending.seedlings { register.has(each) }
+  require every tag in contents.pending.removed { not register.by_tag.has(tag) }
   require every square in contents.complete { contents.agrees(square, register) }
 
   claim contents.gives(register) and contents.is_consistent(register.land)
@@ -32,10 +33,13 @@ spec fn is_exact(square: Square, seedlings: [Seedling], register: Register) -> B
 // All that the proofs below need to know of a plan.
 spec fn Plan.is_right(self, sheets: [Sheet], found: Recovered, changed: Register) -> Bool {
   found.contents.was_all_read()
-    and changed.grew_from(found.register)
+    and changed.land == found.register.land
     and @leaves(sheets, found.contents)
-    and @pending.all_distinct(each => each.tag)
-    and every each: Seedling { @pending.has(each) == is_pending(each, found, changed) }
+    and @pending.seedlings.all_distinct(each => each.tag)
+    and every each: Seedling {
+      @pending.seedlings.has(each) == is_pending(each, found, changed)
+    }
+    and every tag: Tag { @pending.removed.has(tag) == is_removed(tag, found, changed) }
     and every sheet in sheets { is_exact(sheet.square, sheet.seedlings, changed) }
     and every position: Position {
       if found.root.holds(position) {
@@ -58,14 +62,14 @@ proof fn the_rest_is_unchanged(
   now: Contents,
   seedling: Seedling,
 ) {
-  require plan.is_right(sheets, found, changed), is_permutation(now.pending, plan.pending)
+  require plan.is_right(sheets, found, changed), now.pending.matches(plan.pending)
   require not now.overrides(seedling.tag)
 
   claim not found.contents.overrides(seedling.tag)
   claim changed.has(seedling) == found.register.has(seedling)
 
   if changed.by_tag.get(seedling.tag) is some(latest) {
-    prove changed.has(latest) and not plan.pending.has(latest)
+    prove changed.has(latest) and not plan.pending.seedlings.has(latest)
   }
 }
 
@@ -144,7 +148,7 @@ proof fn each_file_agrees(
       } by {
         the_rest_is_unchanged(plan, sheets, found, changed, now, each)
         prove if changed.has(each) {
-          not plan.pending.has(each) and not is_pending(each, found, changed)
+          not plan.pending.seedlings.has(each) and not is_pending(each, found, changed)
         }
 
         prove if changed.has(each) and square.holds(each.position) { found.active.has(square) }
