@@ -40,6 +40,7 @@ type Command =
   | plant(tag: Tag, x: Coordinate, y: Coordinate)  // record a new seedling
   | mark(tag: Tag, status: Status)  // record that a seedling is alive or dead
   | move(tag: Tag, x: Coordinate, y: Coordinate)  // correct a seedling's position
+  | remove(tag: Tag)  // take out a seedling that was entered by mistake
   | import  // plant or mark many, from lines of TAG X Y STATUS on standard input
   // record findings, from lines of TAG alive|dead|none on standard input
   | survey(date: Date)
@@ -91,6 +92,7 @@ fn run(folder: Path, command: Command) {
     :mark(tag, status) => store.change(folder, (edit register) => register.mark(tag, status))
     :move(tag, x, y) =>
       store.change(folder, (edit register) => register.move(tag, Position { x, y }))
+    :remove(tag) => store.change(folder, (edit register) => register.remove(tag))
     :import => import_seedlings(folder)
     :survey(date) => record_survey(folder, date)
     :show(tag) => print_seedlings([store.read(folder).register.find(tag)])

@@ -270,6 +270,73 @@ test "a damaged square doesn't stop survival elsewhere" with scenarios {
   })
 }
 
+test "a mistaken seedling is removed from an older folder, and squares rejoin" with scenarios {
+  on_new_machine(() => {
+    write_file(
+      "plot/register.txt",
+      "grove register 1\nland 0.00 0.00 100.00 100.00\ncapacity 4\nend 0aa90fee\n",
+    )
+    write_file("plot/square-ne.txt", "square 81.92 81.92 81.92\n3 90.00 95.00 dead\nend 8df25d8e\n")
+    write_file("plot/square-nw.txt", "square 0.00 81.92 81.92\nend 78c8dfe0\n")
+    write_file("plot/square-se.txt", "square 81.92 0.00 81.92\n2 81.92 20.50 alive\nend 22dee375\n")
+    kept = "square 0.00 0.00 81.92\n1 10.00 10.00 alive 2026-06-10 alive\n14 20.00 20.00 alive\n"
+    write_file("plot/square-sw.txt", "{kept}41 20.00 20.00 alive\nend fcaa72cf\n")
+
+    expect grove("remove 41") == ""
+    expect contents("square-sw.txt").starts_with("{kept}end ")
+    expect grove("survival 2026-06-01 2026-06-30")
+      == "4 planted, 1 alive, 0 dead, 0 dead earlier, 3 unchecked, 100.0% survival\n"
+    expect_error("remove 41", 1, "there's no seedling 41")
+    expect grove("remove 2") == "" and grove("remove 3") == ""
+    expect grove("squares") == "square.txt 0.00 0.00 163.84 2\n"
+    expect grove("plant 3 30 30") == ""
+    expect grove("list") == "1 10.00 10.00 alive\n3 30.00 30.00 alive\n14 20.00 20.00 alive\n"
+  })
+}
+
+test "a removed seedling's tag is as if it had never been used" with scenarios {
+  with_register(three + ["mark 2 dead", "remove 2"], () => {
+    for command in ["show 2", "history 2", "mark 2 dead", "move 2 1 1", "remove 2"] {
+      expect_error(command, 1, "there's no seedling 2")
+    }
+
+    expect run_command("plot survey 2026-06-10", input: "2 dead").exit_code == 1
+    _ = grove(each("plant 2 9 1", "import"), "2 9 1 alive")
+    expect grove("show 2") == "2 9.00 1.00 alive\n"
+  })
+}
+
+test "removing the last seedling leaves an empty register that works" with scenarios {
+  with_register(three + ["remove 1", "remove 2", "remove 3"], () => {
+    expect grove("squares") == "square.txt 0.00 0.00 10.24 0\n"
+    expect grove("list") == "" and grove("totals") == "0 planted, 0 alive, 0 dead\n"
+    _ = grove("plant 1 9 9")
+    expect grove("list") == "1 9.00 9.00 alive\n"
+  })
+}
+
+test "a seedling can't be removed until its findings are withdrawn" with scenarios {
+  with_register(three, () => {
+    survey_twice()
+    advice = "to remove it, first withdraw each finding with `1 none` in a survey of its date"
+    expect_error("remove 1", 1, "seedling 1 was found alive on 2026-06-10; {advice}")
+    expect_both_surveys()
+    _ = grove("survey 2026-06-10", "1 none")
+    expect_error("remove 1", 1, "seedling 1 was found dead on 2025-06-12; {advice}")
+    _ = grove("survey 2025-06-12", "1 none")
+    _ = grove("remove 1")
+    expect grove("list") == "2 5.12 5.12 dead\n3 10.00 10.00 alive\n"
+  })
+}
+
+test "remove is in the help, and takes one tag" with scenarios {
+  with_register(three, () => {
+    expect run_command("--help").stdout.contains("remove TAG")
+    expect run_command("plot remove {each("", "-1", "one", "1 2")}").exit_code == 2
+    expect grove("list").lines().size == 3
+  })
+}
+
 const four_squares = """
   square-sw.txt 0.00 0.00 5.12 1
   square-se.txt 5.12 0.00 5.12 0
@@ -437,6 +504,7 @@ table Sample | line: Str {
   plant      | "plant 4 1 1"
   mark       | "mark 1 dead"
   move       | "move 1 9 1"
+  remove     | "remove 1"
   import     | "import"
   survey     | "survey 2026-06-10"
   show       | "show 1"

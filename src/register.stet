@@ -10,6 +10,7 @@ pub type Refusal =
   | off_the_land(Position, land: Rectangle)
   | contradicted(Tag, latest: Finding)
   | unknown_in_survey(Observation)
+  | has_findings(Tag, latest: Finding)
 
 pub fn Refusal.message(self) -> Text {
   match self {
@@ -18,6 +19,7 @@ pub fn Refusal.message(self) -> Text {
     :off_the_land(position, land) => "{position.text()} is outside the land, which is {land.text()}"
     :contradicted(tag, latest) => "seedling {tag} was found {latest.status.name} on {latest.date}; only a survey can change that"
     :unknown_in_survey(seen) => "line {seen.line}: there's no seedling {seen.tag}"
+    :has_findings(tag, latest) => "seedling {tag} was found {latest.status.name} on {latest.date}; to remove it, first withdraw each finding with `{tag} none` in a survey of its date"
   }
 }
 
@@ -27,9 +29,9 @@ pub data Observation { line: Int, tag: Tag, status: Status? }
 pub type Register { pub readonly land: Rectangle, pub readonly by_tag: Map<Tag, Seedling> = Map() }
   claim every tag, seedling in @by_tag { seedling.tag == tag and @land.holds(seedling.position) }
 
-  // No seedling is ever removed.
+  // No seedling is ever removed while it has findings.
   claim every method {
-    every tag, _ in old @by_tag { @by_tag.has(tag) }
+    every tag, was in old @by_tag { @by_tag.has(tag) or was.history.findings().is_empty() }
   }
 
 pub fn Register.new(land: Rectangle) -> Register { Register { land } }
@@ -126,6 +128,19 @@ pub fn Register.mark(edit self, tag: Tag, status: Status) {
   }
 
   @put(Seedling { ..seedling, marked: status })
+}
+
+// Only a survey may remove a finding, so a seedling that has any has to stay.
+pub fn Register.remove(edit self, tag: Tag) {
+  claim changes_only(tag, old self, self)
+  claim succeeds
+    == ((old @by_tag).get(tag) is some(seedling) and seedling.history.findings().is_empty())
+  claim if succeeds { not @by_tag.has(tag) } else { identical(self, old self) }
+
+  if @find(tag).history.latest() is some(latest) { fail Refusal.has_findings(tag, latest) }
+
+  // The rest keep their order, so that no other square seems to have changed.
+  @by_tag.retain((other, _) => other != tag)
 }
 
 pub fn Register.survey(edit self, date: Date, observations: [Observation]) {
