@@ -59,6 +59,8 @@
   if some were dead earlier.
 - In a file that's repaired by hand, a seedling's findings may be in any order. Two for one date are
   damage. So is a pending.txt that both lists a seedling and removes it.
+- If an interrupted removal was recorded, repeating it is refused as for an unknown tag, and changes
+  no file. The seedling's line may then stay in its square's file until the next change or `recover`.
 - A command waits for any other that's changing the register.
 - A damaged square stops every change. A search of a rectangle that doesn't touch it still works,
   unless a square is missing too, or parent and child files lie side by side.

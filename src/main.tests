@@ -818,6 +818,7 @@ table Concurrent | command: Str {
   same_tag       | "plant 3 1 9"
   move           | "move 1 9 1"
   mark           | "mark 1 dead"
+  remove         | "remove 1"
   recover        | "recover"
   totals         | "totals"
 }
@@ -914,7 +915,14 @@ test "a parent that has a finding which its children lack isn't removed" with sc
 
 test "a survey and another command at once act as if one ran after the other" with scenarios {
   set_time_limit(120s)
-  other = each("survey 2025-06-12", "survey 2026-06-10", "mark 1 alive", "move 1 9 1", three[2])
+  other = each(
+    "survey 2025-06-12",
+    "survey 2026-06-10",
+    "mark 1 alive",
+    "move 1 9 1",
+    "remove 1",
+    three[2],
+  )
   with_register(three[..2], () => {
     check_concurrent(
       "plot survey 2026-06-10",
@@ -923,6 +931,111 @@ test "a survey and another command at once act as if one ran after the other" wi
       second_input: "1 alive\n2 none",
     )
   })
+}
+
+const shallow_files: List<Text> = [
+  "plot/pending.txt",
+  "plot/square.txt",
+  "plot/square-sw.txt",
+  "plot/square-se.txt",
+  "plot/square-nw.txt",
+  "plot/square-ne.txt",
+]
+
+// Once a removal is recorded, repeating it is refused, which tidies nothing. So the files are left
+// out here, and "after any crash in a removal" compares them once `recover` has run.
+fn check_removal_crashes(tag: Int, after: Str) {
+  check_all_or_nothing(
+    "plot remove {tag}",
+    reads: ["plot list", "plot totals --within 0 0 5 5"],
+    ignored_files: shallow_files,
+  )
+  expect grove("list") == after
+}
+
+// Removing seedling 3 from these leaves an empty register, leaves four squares, and rejoins them.
+table Removal | setup: List<Text>                             | left: List<Text> {
+  last        | ["plant 3 9 9"]                               | []
+  plain       | three                                         | ["0.00 0.00", "5.12 5.12"]
+  rejoining   | ["plant 1 1 1", "plant 2 1 1", "plant 3 9 9"] | ["1.00 1.00", "1.00 1.00"]
+}
+
+test "a removal survives any crash" with scenarios {
+  set_time_limit(120s)
+  removal = each(Removal.all)
+  with_register(removal.setup, () => check_removal_crashes(3, alive_at(removal.left)))
+}
+
+test "after any crash in a removal, repeating it lasts, and recover leaves the usual files"
+    with scenarios {
+  set_time_limit(120s)
+  removal = each(Removal.all)
+  var usual = List<Text?>()
+  with_register(removal.setup + ["remove 3"], () => {
+    usual = shallow_files.map(path => read_file(path))
+  })
+
+  with_register(removal.setup, () => {
+    simulate(() => { _ = run_command("plot remove 3") })
+    outcome = run_command("plot remove 3")
+    expect outcome == CommandResult {}
+      or outcome == CommandResult { exit_code: 1, stderr: "grove: there's no seedling 3\n" }
+    power_loss()
+    expect grove("list") == alive_at(removal.left)
+    _ = grove("recover")
+    expect shallow_files.map(path => read_file(path)) == usual
+  })
+}
+
+// The removed seedling is still in a child's file, which is active or may take over again.
+fn after_an_interrupted_removal(scene: fn()) {
+  with_register(Removal.rejoining.setup, () => {
+    behind = each<List<Text>>(
+      ["square-ne"],
+      ["square", "square-sw", "square-se", "square-nw", "square-ne"],
+    )
+    interrupt("remove 3", "3 removed", behind)
+    scene()
+  })
+}
+
+test "a change after an interrupted removal survives any crash" with scenarios {
+  set_time_limit(120s)
+  (command, after) = each<(Text, List<Text>)>(
+    ("recover", ["1.00 1.00", "1.00 1.00"]),
+    ("move 2 9 1", ["1.00 1.00", "9.00 1.00"]),
+    ("plant 3 9 1", ["1.00 1.00", "1.00 1.00", "9.00 1.00"]),
+  )
+  after_an_interrupted_removal(() => {
+    check_second_crashes(command, alive_at(Removal.rejoining.left), alive_at(after))
+  })
+}
+
+test "a removal after an interrupted removal survives any crash" with scenarios {
+  set_time_limit(120s)
+  after_an_interrupted_removal(() => check_removal_crashes(2, alive_at(["1.00 1.00"])))
+}
+
+// The seedling is in both squares' files, or in neither.
+test "a removal after an interrupted move survives any crash" with scenarios {
+  set_time_limit(120s)
+  with_register(three, () => {
+    interrupt("move 3 1 1", "3 1 1 alive", [each("square-ne", "square-sw")])
+    check_removal_crashes(3, alive_at(Removal.plain.left))
+  })
+}
+
+test "an older parent doesn't bring a removed seedling back" with scenarios {
+  with_register(three + ["remove 2"], () => {
+    restore_parent()
+    expect_error("list", 4, "square.txt: it disagrees with the active squares about seedling 2")
+  })
+}
+
+test "a removal and another command at once act as if one ran after the other" with scenarios {
+  set_time_limit(120s)
+  other = each("remove 1", "remove 2", "plant 1 9 1", "move 1 9 1", "list")
+  with_register(three + ["move 2 10 10"], () => check_concurrent("plot remove 1", "plot {other}"))
 }
 
 // The model's land is a few centimeters wide, so that seedlings often share a position or stand on
@@ -949,6 +1062,7 @@ type Action =
   | plant(FewTags, Offset)
   | move(FewTags, Offset)
   | mark(FewTags, is_alive: Bool)
+  | remove(FewTags)
   | survey(Day, List<Sighting>)
 
 const dates: List<Text> = ["2025-12-31", "2026-01-30", "2026-02-01", "2026-02-02"]
@@ -1029,6 +1143,11 @@ fn act(land: Land, edit trees: Map<Int, Tree>, action: Action) -> (Text, Text, B
       is_allowed = trees.has(tag) and trees[tag].can_be_marked(is_alive)
       if is_allowed { trees[tag].is_alive = is_alive }
       ("mark {tag} {status_word(is_alive)}", "", is_allowed)
+    }
+    :remove(tag) => {
+      is_allowed = trees.has(tag) and trees[tag].findings().is_empty()
+      if is_allowed { trees.swap_remove(tag) }
+      ("remove {tag}", "", is_allowed)
     }
     :survey(day, sightings) => {
       is_allowed = sightings.all(seen => trees.has(seen.tag))
@@ -1170,6 +1289,17 @@ test "the commands agree with a plain map on any land, with any capacity" (
 ) with scenarios {
   set_time_limit(120s)
   check_against_model(land, first, actions, a, b)
+}
+
+test "removing every seedling agrees with a plain map" (
+  land: Land,
+  first: [Offset; 8],
+  removed_first: List<FewTags>,
+) with scenarios {
+  set_time_limit(120s)
+  removals =
+    (removed_first.first_items(8) + [0, 1, 2, 3, 4, 5, 6, 7]).map(tag => Action.remove(tag))
+  check_against_model(land, first, removals, first[0], first[1])
 }
 
 data Line { tag: FewTags, offset: Offset, is_alive: Bool, is_misplaced: Bool }
