@@ -7,6 +7,7 @@ import ./formats { Damage, Settings }
 import ./geometry { Coordinate, Position, Rectangle }
 import ./history { Date }
 import ./layout { Capacity }
+import ./plan
 import ./recovery { Recovered }
 import ./register { Refusal, Register }
 import ./seedling { Seedling, Status, Tag, Totals }
@@ -79,6 +80,22 @@ fn period_between(from: Date, to: Date) -> Period {
 fn run(folder: Path, command: Command) {
   // Only a survey records findings, and only for its own date.
   claim before Register.survey(_, surveyed, _) { command == :survey(surveyed) }
+
+  // Only a removal takes a seedling out, and then just the one that's named, if it has no findings.
+  claim before plan.Plan.new(_, found, changed) {
+    every tag, was in found.register.by_tag {
+      changed.by_tag.has(tag) or (command == :remove(tag) and was.history.findings().is_empty())
+    }
+  }
+
+  // It does take that one out, and leaves every other as it was.
+  claim before plan.Plan.new(_, found, changed) {
+    if command is :remove(named) {
+      every tag: Tag {
+        changed.by_tag.get(tag) == if tag == named { none } else { found.register.by_tag.get(tag) }
+      }
+    }
+  }
 
   match command {
     :init(x1, y1, x2, y2, init) => {

@@ -83,14 +83,8 @@ pub fn Plan.new(capacity: Capacity, found: Recovered, changed: Register) -> Plan
     prove every sheet in sheets { is_exact(sheet.square, sheet.seedlings, changed) }
   }
 
-  prove every tag: Tag {
-    if found.contents.overrides(tag) {
-      if changed.by_tag.get(tag) is some(each) {
-        plan.pending.seedlings.has(each)
-      } else {
-        plan.pending.removed.has(tag)
-      }
-    }
+  prove if plan.pending.is_empty() { found.contents.pending.is_empty() } by {
+    nothing_was_pending(plan, sheets, found, changed)
   }
 
   prove every now: Contents {
@@ -156,6 +150,13 @@ fn to_remove(found: Recovered, changed: Register) -> Set<Tag> {
 
   var removed = found.contents.pending.removed.filter(tag => not changed.by_tag.has(tag))
   for at in 0..found.register.by_tag.size {
+    invariant every each: Tag {
+      removed.has(each)
+        == (not changed.by_tag.has(each)
+          and (found.contents.pending.removed.has(each)
+            or (found.register.by_tag.position(each) is some(earlier) and earlier < at)))
+    }
+
     tag = found.register.by_tag.key_at(at)
     if not changed.has_tag_likely_at(tag, at) { removed.add(tag) }
   }

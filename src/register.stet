@@ -44,7 +44,7 @@ spec fn changes_only(tag: Tag, was: Register, now: Register) -> Bool {
   }
 }
 
-pub spec fn Register.grew_from(self, was: Register) -> Bool {
+spec fn Register.grew_from(self, was: Register) -> Bool {
   @land == was.land and every tag, _ in was.by_tag { @by_tag.has(tag) }
 }
 

@@ -73,6 +73,28 @@ proof fn the_rest_is_unchanged(
   }
 }
 
+// Each tag that was pending is recorded again, as a seedling or as a removal.
+proof fn nothing_was_pending(plan: Plan, sheets: [Sheet], found: Recovered, changed: Register) {
+  require plan.is_right(sheets, found, changed), plan.pending.is_empty()
+
+  claim found.contents.pending.is_empty()
+
+  prove every tag: Tag { not found.contents.overrides(tag) } by {
+    prove not is_removed(tag, found, changed)
+    if changed.by_tag.get(tag) is some(latest) {
+      prove changed.has(latest) and not is_pending(latest, found, changed)
+    }
+  }
+
+  if found.contents.pending.seedlings.first() is some(each) {
+    prove found.contents.overrides(each.tag)
+  }
+
+  if not found.contents.pending.removed.is_empty() {
+    prove found.contents.overrides(found.contents.pending.removed.key_at(0))
+  }
+}
+
 // The old files cover the land until the new ones do.
 proof fn the_land_stays_covered(
   plan: Plan,
