@@ -80,7 +80,6 @@ proof fn nothing_was_pending(plan: Plan, sheets: [Sheet], found: Recovered, chan
   claim found.contents.pending.is_empty()
 
   prove every tag: Tag { not found.contents.overrides(tag) } by {
-    prove not is_removed(tag, found, changed)
     if changed.by_tag.get(tag) is some(latest) {
       prove changed.has(latest) and not is_pending(latest, found, changed)
     }
@@ -88,10 +87,6 @@ proof fn nothing_was_pending(plan: Plan, sheets: [Sheet], found: Recovered, chan
 
   if found.contents.pending.seedlings.first() is some(each) {
     prove found.contents.overrides(each.tag)
-  }
-
-  if not found.contents.pending.removed.is_empty() {
-    prove found.contents.overrides(found.contents.pending.removed.key_at(0))
   }
 }
 
