@@ -45,3 +45,9 @@ test "$("$PROGRAM" plot survival 2026-01-01 2026-12-31)" = \
   "1000001 planted, 0 alive, 0 dead, 142857 dead earlier, 857144 unchecked"
 test "$("$PROGRAM" plot unchecked 2026-01-01 2026-12-31 | wc -l)" = 857144
 test "$("$PROGRAM" plot totals)" = "1000001 planted, 857143 alive, 142858 dead, 85.7% survival"
+
+# Only the seedling that was never surveyed can be removed.
+refusal=$("$PROGRAM" plot remove 2 2>&1) || test $? = 1
+test "${refusal%%;*}" = "grove: seedling 2 was found alive on 2025-06-10"
+"$PROGRAM" plot remove 1000000
+test "$("$PROGRAM" plot totals)" = "1000000 planted, 857143 alive, 142857 dead, 85.7% survival"

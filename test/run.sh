@@ -25,3 +25,13 @@ for round in $(seq 1 60); do
 done 2> killed
 "$PROGRAM" chain move 2 0 0
 test "$(LC_ALL=C ls -A chain | xargs)" = "register.txt square.txt"
+
+# Removals are killed partway through rejoining that chain.
+for round in $(seq 1 30); do
+  "$PROGRAM" chain plant 3 0.01 0
+  timeout -s KILL "0.0$(printf %02d "$round")" "$PROGRAM" chain remove 3 || true
+  if "$PROGRAM" chain show 3 > shown; then "$PROGRAM" chain remove 3; fi
+  test "$("$PROGRAM" chain list | xargs)" = "1 0.00 0.00 alive 2 0.00 0.00 alive"
+done 2> killed
+"$PROGRAM" chain recover
+test "$(LC_ALL=C ls -A chain | xargs)" = "register.txt square.txt"
