@@ -11,6 +11,8 @@ Build it with `stet release -o out/grove`, and put out/ on your PATH.
     $ echo "3 90 95 alive" | grove hill import    # any number of lines, as one change
     $ grove hill mark 2 dead
     $ grove hill move 3 40 45
+    $ grove hill plant 41 20 20
+    $ grove hill remove 41                        # it was a mistake, and its tag is free again
     $ grove hill show 3
     3 40.00 45.00 alive
     $ grove hill totals --within 20 20 100 100    # two opposite corners. Edges are included
@@ -39,12 +41,18 @@ A survey records what a crew found on one date, and `survival` counts only what 
 Each seedling is judged by its latest finding up to the second date. If that's before the first, it's
 dead earlier if it was dead, and otherwise unchecked. Survival is alive ÷ (alive + dead + dead
 earlier). `show`, `list` and `totals` give a seedling's latest finding, if it has any, and `mark` and
-`import` can't contradict that. To correct a finding, enter a survey of its date again.
+`import` can't contradict that. To correct a finding, enter a survey of its date again. Only a survey
+can take a finding away, so `remove` refuses a seedling until its findings are withdrawn with `none`.
+
+The percentage from `survival` reads low while a visit is unfinished, because all the earlier dead
+count already, and the living only count once they're seen. One visit read 26.6% with a tenth of the
+land revisited, and 72.1% at the end. So quote it for a rectangle that the crew has finished.
 
 The exit code is 1 if a request is refused, 2 for a wrong command line, 3 if the folder or the input
 can't be read or written, and 4 if a file is damaged or missing. It's 101 if the output can't be
 written, or 141 if that's a closed pipe. A change that exits with 0 is on the disk. If you aren't
-sure that a command finished, it's safe to repeat it.
+sure that a command finished, it's safe to repeat it. If a removal was recorded the first time, the
+repeat exits with 1 and says that there's no such seedling.
 
 With a million seedlings, a change took 0.6 s and 250 MB, since it reads every square. Totals for
 one hectare took 0.02 s, since they read only the squares that it touches. After five surveys of them
@@ -58,10 +66,11 @@ it, as in square-nw-se.txt, and has a line for each seedling. Every file ends wi
 A seedling's line has its tag, its position, the status that `plant`, `mark` or `import` last
 recorded, and then any findings, as in `1 10.00 10.00 alive 2025-06-12 alive 2026-06-10 dead`.
 
-A change saves its seedlings in pending.txt, writes the new squares, removes the old ones, and then
-removes pending.txt. So a crash may leave parents beside their children. The children count if all
-four are complete, and otherwise the parent does. pending.txt overrides both. Every command reads
-the folder that way, and the next change tidies it, as does `grove FOLDER recover`.
+A change saves its seedlings in pending.txt, where a removal is a line such as `41 removed`. It
+writes the new squares, removes the old ones, and then removes pending.txt. So a crash may leave
+parents beside their children. The children count if all four are complete, and otherwise the parent
+does. pending.txt overrides both. Every command reads the folder that way, and the next change
+tidies it, as does `grove FOLDER recover`.
 
 If a file is reported as damaged, correct its lines in an editor, and make `end 0` the last one. The
 next command's message then gives the right last line. If a parent and its children disagree, as
@@ -85,13 +94,17 @@ what the disk does with it. A seedling includes its findings, so whatever keeps 
 
 **Recovery** (src/recovery.stet)
 - If recovery succeeds, the register has each seedling of pending.txt, each other one of every
-  complete file that was read, and no more.
+  complete file that was read unless pending.txt removes it, and no more.
 - It doesn't refuse files that are *consistent*. That means that they can be parsed and cover the
-  land, that each tag has one seedling, which is on the land, and that each seedling is once in
-  pending.txt, or else once in every complete file whose square it stands in.
+  land, that each tag has one seedling, which is on the land, that each seedling is once in
+  pending.txt, or else once in every complete file whose square it stands in, and that pending.txt
+  doesn't both list a seedling and remove it.
 
-**Changes and crashes** (src/register.stet, src/plan.stet, src/store.stet)
+**Changes and crashes** (src/main.stet, src/register.stet, src/plan.stet, src/store.stet)
 - Planting, moving or marking a seedling in memory changes that one as asked, and no other.
+- A removal in memory is refused just if the tag is unknown or the seedling has findings. Otherwise
+  the register that `remove` plans to save lacks that seedling, and has every other as it was. No
+  other command's change takes a seedling out.
 - The files that a change plans to leave are the chosen squares with their seedlings, and no others.
   They hold the changed register without pending.txt.
 - Suppose that a change stops after saving pending.txt, with any of its new squares written, and if
@@ -125,28 +138,29 @@ what the disk does with it. A seedling includes its findings, so whatever keeps 
 ## What's only tested
 
 - That a kill, a power cut or a failing disk leaves the folder as it was, or in one of the states
-  above. That's simulated at the file operations of splits, rejoins, moves and surveys, of a
-  `recover` or a change that follows a crash, and of setting a file aside. The built program is also
-  killed as it runs.
+  above. That's simulated at the file operations of splits, rejoins, moves, removals and surveys,
+  of a `recover` or a change that follows a crash, and of setting a file aside. The built program is
+  also killed as it runs.
 - That the lock is held to the end, so that simultaneous commands take turns.
 - The names and the text of the files: that what's written reads back, and that a damaged file is
   seen to be incomplete.
 - Which file a report of damage names, and which folders `init` takes for unused.
-- That the change a command asks for is the one that's planned, how an import applies its lines, and
-  the command line and what's printed.
+- That the change a command other than `remove` asks for is the one that's planned, how an import
+  applies its lines, and the command line and what's printed.
 - Reading a survey's lines, that `survival` and `unchecked` are given the rectangle's seedlings, and
   the percentage.
 - The exact point at which a square splits or rejoins.
 
-Planting, moving, marking, importing, surveying and searching are also compared with a plain model,
-on small lands of different shapes, places and capacities. The commands are run on a million
-seedlings, which are surveyed five times.
+Planting, moving, marking, removing, importing, surveying and searching are also compared with a
+plain model, on small lands of different shapes, places and capacities. The commands are run on a
+million seedlings, which are surveyed five times.
 
 ## What's checked as it runs
 
 Whenever files are read, it's checked that they're complete, that each seedling is in its square and
-on the land, that no tag is used twice, and that a complete file that's no longer active says
-nothing that the active ones don't. The proof about recovery relies on these checks.
+on the land, that no tag is used twice, that pending.txt doesn't both list a seedling and remove it,
+and that a complete file that's no longer active says nothing that the active ones don't. The proof
+about recovery relies on these checks.
 
 All of this needs a file system with a journal, such as ext4. On FAT or exFAT, a power cut can lose
 a file that's being replaced.
