@@ -999,16 +999,25 @@ fn after_an_interrupted_removal(scene: fn()) {
   })
 }
 
-test "a change after an interrupted removal survives any crash" with scenarios {
-  set_time_limit(120s)
-  (command, after) = each<(Text, List<Text>)>(
-    ("recover", ["1.00 1.00", "1.00 1.00"]),
-    ("move 2 9 1", ["1.00 1.00", "9.00 1.00"]),
-    ("plant 3 9 1", ["1.00 1.00", "1.00 1.00", "9.00 1.00"]),
-  )
+fn check_crashes_after_removal(command: Str, after: [Text]) {
   after_an_interrupted_removal(() => {
     check_second_crashes(command, alive_at(Removal.rejoining.left), alive_at(after))
   })
+}
+
+test "recovering from an interrupted removal survives any crash" with scenarios {
+  set_time_limit(120s)
+  check_crashes_after_removal("recover", ["1.00 1.00", "1.00 1.00"])
+}
+
+test "a split after an interrupted removal survives any crash" with scenarios {
+  set_time_limit(120s)
+  check_crashes_after_removal("move 2 9 1", ["1.00 1.00", "9.00 1.00"])
+}
+
+test "planting the tag again after an interrupted removal survives any crash" with scenarios {
+  set_time_limit(120s)
+  check_crashes_after_removal("plant 3 9 1", ["1.00 1.00", "1.00 1.00", "9.00 1.00"])
 }
 
 test "a removal after an interrupted removal survives any crash" with scenarios {
