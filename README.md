@@ -82,6 +82,12 @@ replaces a newer one isn't noticed.
 
 The proofs are about the seedlings that each file holds. They stop at the text of the files, and at
 what the disk does with it. A seedling includes its findings, so whatever keeps it keeps them too.
+A file is *complete* if its checksum is right, and a square is *active* if its file is the one that
+counts for its land.
+
+No proof says that the files are the latest ones. If an older file is put back, even beside the newer
+ones, it can undo later changes or bring back a removed seedling, with no warning. Deleting
+pending.txt after a crash can lose a seedling too.
 
 **Squares** (src/layout.stet, src/takeover.stet)
 - The squares that are chosen by splitting and rejoining leave no gap and don't overlap. Each
@@ -93,36 +99,39 @@ what the disk does with it. A seedling includes its findings, so whatever keeps 
   and nothing inside it is active unless they are. A child is also complete if its own four are.
 
 **Recovery** (src/recovery.stet)
-- If recovery succeeds, the register has each seedling of pending.txt, each other one of every
-  complete file that was read unless pending.txt removes it, and no more.
-- It doesn't refuse files that are *consistent*. That means that they can be parsed and cover the
-  land, that each tag has one seedling, which is on the land, that each seedling is once in
-  pending.txt, or else once in every complete file whose square it stands in, and that pending.txt
-  doesn't both list a seedling and remove it.
+- If recovery succeeds, the register has just the seedlings in pending.txt and in the complete files
+  that were read. Where pending.txt lists or removes a tag, it overrides the other files.
+- Recovery doesn't refuse files that are *consistent*, which means that:
+  - they can be parsed, and they cover the land;
+  - each tag has one seedling, which is on the land;
+  - each seedling is once in pending.txt, or else once in every complete file whose square it
+    stands in;
+  - pending.txt doesn't both list a seedling and remove it.
 
 **Changes and crashes** (src/main.stet, src/register.stet, src/plan.stet, src/store.stet)
 - Planting, moving or marking a seedling in memory changes that one as asked, and no other.
-- A removal in memory is refused just if the tag is unknown or the seedling has findings. Otherwise
-  the register that `remove` plans to save lacks that seedling, and has every other as it was. No
-  other command's change takes a seedling out.
-- The files that a change plans to leave are the chosen squares with their seedlings, and no others.
-  They hold the changed register without pending.txt.
-- Suppose that a change stops after saving pending.txt, with any of its new squares written, and if
-  all are, any of the old ones removed. Then the files hold exactly the changed register.
-- Those files are consistent, even if an older file had been put back beside its parent or its
-  children. So recovery returns the changed register, however many changes in a row are interrupted.
+- A removal in memory is refused if the tag is unknown or the seedling has findings, and for no other
+  reason. The register that `remove` plans to save lacks that seedling, and has every other as it
+  was. No other command's change takes a seedling out.
+- A change plans to leave one file for each square that splitting and rejoining chose, and no other
+  square's. Those files hold the changed register, with no need for pending.txt.
+- If a change stops after saving pending.txt, while it writes the new squares or removes the old ones,
+  the files are consistent, and recovery returns exactly the changed register. That holds however many
+  changes in a row are interrupted.
 - A change takes the lock before it reads the squares. It writes no square until pending.txt has
   been saved, if there's anything to record, and incomplete files have been set aside. It removes no
   square until the step that writes the new ones has succeeded, and then just those that it planned
   to. It removes pending.txt after that, and doesn't succeed until it has.
-- No command goes on from an interrupted change without first asking the disk to keep it.
+- A command that finds a change in pending.txt asks the disk to keep it before going on. If the disk
+  fails to, a command that only reads gives a warning and still answers.
 - `init` writes a square only after it has found the folder unused. In any other folder it writes
   just register.txt, and only if recovery accepts the squares with those settings.
 
 **Surveys** (src/history.stet, src/register.stet, src/survival.stet)
 - A seedling has at most one finding for each date. Its status is that of the latest, or as it was
-  marked if it has none. A mark of a known seedling is refused just if it contradicts the latest.
-- A survey in memory is refused just if it has an unknown tag. Otherwise each tag's last line sets or
+  marked if it has none. A mark of a known seedling is refused if it contradicts the latest, and for
+  no other reason.
+- A survey in memory is refused if it has an unknown tag. Otherwise each tag's last line sets or
   withdraws its finding for that date, and nothing else changes. No other command makes a survey, and
   planting, moving and marking keep a known seedling's findings.
 - Recording two different dates for a seedling gives the same history in either order.
@@ -131,8 +140,9 @@ what the disk does with it. A seedling includes its findings, so whatever keeps 
   dates. `unchecked` picks just those that it counts as unchecked.
 
 **Searches** (src/search.stet, src/seedling.stet)
-- If a search and a reading of every square both succeed, they find the same seedlings in the
-  rectangle. Skipping squares never makes consistent files look inconsistent.
+- A search with `--within` may skip the squares outside its rectangle. It finds the same seedlings
+  there as reading every square would, as long as neither way reports damage. Skipping squares never
+  makes consistent files look inconsistent.
 - The totals of a list of seedlings count each one in the rectangle once.
 
 ## What's only tested
@@ -145,11 +155,12 @@ what the disk does with it. A seedling includes its findings, so whatever keeps 
 - The names and the text of the files: that what's written reads back, and that a damaged file is
   seen to be incomplete.
 - Which file a report of damage names, and which folders `init` takes for unused.
-- That the change a command other than `remove` asks for is the one that's planned, how an import
-  applies its lines, and the command line and what's printed.
-- Reading a survey's lines, that `survival` and `unchecked` are given the rectangle's seedlings, and
-  the percentage.
-- The exact point at which a square splits or rejoins.
+- That `plant`, `move`, `mark`, `import` and `survey` save just the change in memory that was asked
+  for, and how an import applies its lines.
+- That `list`, `totals`, `survival` and `unchecked` are given all of the rectangle's seedlings, and no
+  others.
+- Reading the command line and the input, what's printed, and the percentages.
+- That sparse squares rejoin, and the exact point at which a square splits or rejoins.
 
 Planting, moving, marking, removing, importing, surveying and searching are also compared with a
 plain model, on small lands of different shapes, places and capacities. The commands are run on a
@@ -159,8 +170,11 @@ million seedlings, which are surveyed five times.
 
 Whenever files are read, it's checked that they're complete, that each seedling is in its square and
 on the land, that no tag is used twice, that pending.txt doesn't both list a seedling and remove it,
-and that a complete file that's no longer active says nothing that the active ones don't. The proof
-about recovery relies on these checks.
+and that a complete file that's no longer active has no seedling that the active ones lack or record
+differently. The proof about recovery relies on these checks.
+
+A search checks only the squares that it reads, so it can miss a tag that's also in another square.
+`list` or `totals` without `--within` checks them all.
 
 All of this needs a file system with a journal, such as ext4. On FAT or exFAT, a power cut can lose
 a file that's being replaced.
