@@ -21,7 +21,10 @@ Build it with `stet release -o out/grove`, and put out/ on your PATH.
     1 10.00 10.00 alive
     3 40.00 45.00 alive
     $ grove hill squares                          # file, west, south, side, seedlings
-    square-sw.txt 0.00 0.00 81.92 2
+    square-sw-sw.txt 0.00 0.00 40.96 1
+    square-sw-se.txt 40.96 0.00 40.96 0
+    square-sw-nw.txt 0.00 40.96 40.96 1
+    square-sw-ne.txt 40.96 40.96 40.96 0
     square-se.txt 81.92 0.00 81.92 1
     square-nw.txt 0.00 81.92 81.92 0
     square-ne.txt 81.92 81.92 81.92 0

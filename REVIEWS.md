@@ -2,7 +2,7 @@
 
 ## 2027-01-07, at 8eeeee2
 
-**No bug was found in the program.** One example in README.md is wrong, and there are some gaps for
+**No bug was found in the program.** One example in README.md was wrong, and there are some gaps for
 the owner to decide on.
 
 ### What was tried, with the built program
@@ -16,7 +16,7 @@ the owner to decide on.
 - A million seedlings on a grid of boundaries, in one pile on the largest land, and in an import that
   was killed partway, and a register of 65,000 squares. No command took more than 6 s.
 
-### A mistake in README.md
+### A mistake in README.md, since corrected
 Run its first example as written. It shows `square-sw.txt 0.00 0.00 81.92 2`, but `squares` prints
 that square's four children. The program is right by NOTES.md: planting 41 splits the square, and the
 two seedlings that are left are more than half of the capacity of 2.
