@@ -125,8 +125,8 @@ pending.txt after a crash can lose a seedling too.
   been saved, if there's anything to record, and incomplete files have been set aside. It removes no
   square until the step that writes the new ones has succeeded, and then just those that it planned
   to. It removes pending.txt after that, and doesn't succeed until it has.
-- A command that finds a change in pending.txt asks the disk to keep it before going on. If the disk
-  fails to, a command that only reads gives a warning and still answers.
+- A command that finds a change in pending.txt asks the disk to keep it before going on. Only the
+  asking is proved: on a failing disk, a command that only reads will warn and still answer.
 - `init` writes a square only after it has found the folder unused. In any other folder it writes
   just register.txt, and only if recovery accepts the squares with those settings.
 
