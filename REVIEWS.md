@@ -49,3 +49,48 @@ but here no file is overwritten, so a user may think that the copy is harmless.
 8. **A repair needs exactly one newline after `end 0`.** With none, or with a blank line after it, the
    message stays "it's cut short", and doesn't give the last line as README.md says it will.
 9. **A split forgets a file's permissions.** After `chmod 600` on square.txt, its children are 644.
+
+## 2027-01-07, a second review, at d37f689
+
+**No bug was found.** This one looked where the first didn't, and adds seven gaps for the owner.
+
+### What was tried, with the built program
+- Damage on top of a crash. After each of 6,500 real kills, every square's file in turn, and then up
+  to four at once, was deleted, cut short, zeroed or had a bit flipped: 66,000 cases. Each time the
+  program gave the right seedlings, or reported damage and changed no file.
+- The order of the writes, syncs, renames and removals in a split, read from its system calls. Real
+  power cuts still weren't tried.
+- Signals and a terminal that hangs up during an import, streams that don't block, a stalled reader,
+  UTF-16 and CR-only input, a limit on file size, and limits on open files. At 256 open files all is
+  well. At 128, a large change exits with 3, and so does `recover`, but nothing is lost.
+- Folders with odd names, or reached through `..`, `/./` and links, and options in odd places.
+- A million seedlings with huge or patterned tags, and in piles a centimeter apart. The slowest
+  command was an import that wrote 325,000 squares, in 34 s.
+- The release build against the one from before `remove`, on a million seedlings. They wrote the same
+  files and gave the same answers at the same speed.
+
+### For the owner to decide
+Each case starts as the first review's do, unless it says otherwise, and the numbers go on from there.
+
+10. **Overlapping reads can keep a change waiting for minutes.** With 100,000 seedlings, start
+    `seq 0 19999 | xargs -P 8 -n 1 grove hill history`, and then run `mark 1 dead`. It takes 0.1 s
+    alone, but here it took 143 s, and only ended when the report had. With `-P 4` it took 12 s. Nothing
+    was lost, and no rule promises a turn. After 10 s, any waiting command also prints advice to "end
+    the run that has it", and to remove a file "on WASI", which field staff can't use.
+11. **Repeating a command is only safe if nothing has changed since.** README.md says that it's safe,
+    without that condition. Run `remove 4`, plant the real 4 at (50, 50), and repeat the removal. It
+    takes out the real one, and prints nothing. Likewise, run `remove 4` and `mark 1 dead`, and import
+    the first four lines again. Seedling 4 is back, and 1 is alive.
+12. **A mistyped year outranks every real survey.** Survey 1 as alive on 2062-06-10, and as dead on
+    2027-01-05. `totals` says 100.0% survival, while `survival` for 2027 counts it dead. NOTES.md says
+    that the clock plays no part, and no command lists the surveys' dates, so the slip is easy to miss.
+13. **Importing a listing makes a mistaken finding stick.** Survey 1 as dead, run
+    `grove hill list | grove hill import`, and withdraw the finding with `1 none`. The seedling is
+    still dead, with an empty history, since the import marked it so. Without the import it's alive.
+14. **A second `--within` silently replaces the first.** `totals --within 0 0 100 50 --within 0 85 20 100`
+    says 1 planted. Someone with an L-shaped plot would expect 3, or a refusal.
+15. **One lost square, with no backup, stops the whole register.** Plant 5 at (20, 20), and delete the
+    file square-ne.txt. `show 1`, `recover` and `list --within 0 0 50 50` all exit with 4. That follows
+    the rules, but README.md doesn't say how to give up that square and carry on with the rest.
+16. **A repeated `init` doesn't look at the squares.** In that same folder, it exits with 0 and prints
+    nothing, which may be taken for a repair. The next command still reports the missing file.
