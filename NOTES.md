@@ -1,9 +1,7 @@
 # Notes
 
 ## Open questions about the spec
-- **Should `remove` take out a seedling that has findings?** For now it's refused, since its findings
-  would go with it, and rule 8 lets only a survey remove one. Once surveys have withdrawn them with
-  `none`, it can be removed. To allow it in one step, rule 8 would need an exception.
+None.
 
 ## Rules that must always hold
 1. A power cut never loses a seedling or counts one twice. A change that was reported as done
