@@ -64,6 +64,37 @@ test "a wrong command line exits with 2" with scenarios {
   })
 }
 
+// One full square, with a seedling near each corner of the land.
+fn with_four_corners(scene: fn()) {
+  on_new_machine(() => {
+    _ = grove("init 0 0 100 100 --capacity 4")
+    _ = grove("import", alive_at(["10 10", "90 10", "10 90", "90 90"]))
+    scene()
+  })
+}
+
+fn expect_repeat_refused(command: Str, option: Str) {
+  outcome = run_command("plot {command}")
+  expect outcome.exit_code == 2 and outcome.stdout == ""
+  expect outcome.stderr.contains("{option} was given twice")
+}
+
+test "a second --within is refused, even if it's the same" with scenarios {
+  with_four_corners(() => {
+    search = each<Sample>(:totals, :list, :survival, :unchecked)
+    second = each("0 85 20 100", "0 0 100 50")
+    expect_repeat_refused("{search.line} --within 0 0 100 50 --within {second}", "--within")
+  })
+}
+
+test "a second --capacity is refused, and creates nothing" with scenarios {
+  on_new_machine(() => {
+    second = each("--capacity 4", "--capacity 5", "--capacity=4")
+    expect_repeat_refused("init 0 0 100 100 --capacity 4 {second}", "--capacity")
+    expect run_command("plot list").stderr.contains("no such file or folder")
+  })
+}
+
 const three: List<Text> = ["plant 1 0 0", "plant 2 5.12 5.12", "plant 3 10 10"]
 
 test "totals count the seedlings in a rectangle and on its edges" with scenarios {
