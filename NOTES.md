@@ -26,6 +26,7 @@ None.
   and is within a billion meters of 0. It's never rounded.
 - A seedling is identified by the whole number on its tag, which field staff supply.
 - A rectangle includes all four edges, so two that share an edge both count a seedling that's on it.
+- An option that's given twice makes the command line wrong, even if its values are equal.
 - A square is crowded if it has more seedlings than the capacity. Four neighbors are sparse if they
   have at most half the capacity together. Findings don't count toward either.
 - The land includes its edges. A seedling can't be planted or moved outside it.

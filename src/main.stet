@@ -204,7 +204,7 @@ fn report_problem(problem: store.Problem) -> u8 {
 }
 
 fn main() -> u8 {
-  options = cli.read<Options>("grove") catch e { return cli.report(e) }
+  options = cli.read<Options>("grove", reject_repeats: true) catch e { return cli.report(e) }
   run(options.folder.path(), options.command) catch e {
     return match e {
       cli.Error(mistake) => cli.report(mistake)
