@@ -217,6 +217,17 @@ test "once its findings are withdrawn, a seedling is as it was last marked" with
   })
 }
 
+test "importing a listing doesn't make a mistaken finding stick" with scenarios {
+  with_four_corners(() => {
+    _ = grove("survey 2026-06-10", "1 dead")
+    second = "2 90.00 10.00 {each("alive", "dead")}"
+    expect grove("import", grove("list").replace("2 90.00 10.00 alive", second)) == ""
+    _ = grove("survey 2026-06-10", "1 none")
+    expect grove("list")
+      == "1 10.00 10.00 alive\n{second}\n3 10.00 90.00 alive\n4 90.00 90.00 alive\n"
+  })
+}
+
 test "an import can't bring findings" with scenarios {
   with_register([], () => {
     expect run_command("plot import", input: "1 1 1 alive 2026-06-10 alive").exit_code == 1
