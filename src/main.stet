@@ -150,12 +150,7 @@ fn read_input<T: Owned>(example: Str, parse: fn(Str, Int) -> T?) -> List<T> {
 
 fn import_seedlings(folder: Path) {
   seedlings = read_input("17 12.50 40.00 alive", (line, _) => formats.parse_seedling(line))
-  store.change(folder, (edit register) => {
-    for seedling in seedlings {
-      register.plant(seedling)
-      register.mark(seedling.tag, seedling.marked)
-    }
-  })
+  store.change(folder, (edit register) => register.import_lines(seedlings))
 }
 
 fn record_survey(folder: Path, date: Date) {

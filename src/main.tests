@@ -1442,3 +1442,23 @@ test "surveys among the other commands agree with a plain map" (
     }
   })
 }
+
+// Every answer comes from the files, so if they stay the same, no later survey can tell.
+test "importing what list just printed changes no file" (
+  land: Land,
+  first: [Offset; 8],
+  visits: List<Visit>,
+) with scenarios {
+  set_time_limit(120s)
+  on_new_machine(() => {
+    _ = grove("init {land.southwest().text()} {land.northeast().text()} --capacity {land.capacity}")
+    var trees = Map<Int, Tree>()
+    for tag, offset in first { check_action(land, edit trees, :plant(tag, offset)) }
+    for visit in visits {
+      check_action(land, edit trees, visit.action)
+      check_action(land, edit trees, survey_of(trees, visit.day, visit.sightings))
+      _ = grove("import", grove("list"))
+      check_files(land, trees)
+    }
+  })
+}

@@ -130,6 +130,30 @@ pub fn Register.mark(edit self, tag: Tag, status: Status) {
   @put(Seedling { ..seedling, marked: status })
 }
 
+pub fn Register.import_lines(edit self, lines: [Seedling]) {
+  // Nothing changes about a seedling that has findings.
+  claim every tag, was in old @by_tag {
+    was.history.findings().is_empty() or @by_tag.get(tag) == was
+  }
+
+  // A listing of any of the register's seedlings is accepted, and changes nothing at all.
+  claim if every line in lines { (old self).lists(line) } {
+    succeeds and every tag: Tag { @by_tag.get(tag) == (old @by_tag).get(tag) }
+  }
+
+  for line in lines {
+    @plant(line)
+    @mark(line.tag, line.marked)
+  }
+}
+
+// Whether the line has the tag, the position and the status that `list` gives for some seedling.
+spec fn Register.lists(self, line: Seedling) -> Bool {
+  @by_tag.get(line.tag) is some(known)
+    and known.position == line.position
+    and known.status() == line.marked
+}
+
 // Only a survey may remove a finding, so a seedling that has any has to stay.
 pub fn Register.remove(edit self, tag: Tag) {
   claim changes_only(tag, old self, self)
