@@ -20,6 +20,7 @@ None.
     alive between those dates.
 11. A removal takes out just the seedling that's named. Every other one stays as it was, even at the
     same position.
+12. Importing what `list` just printed changes no answer, now or after any later survey.
 
 ## Other rules
 - A position is meters east and north on a flat grid, such as UTM. It has at most two decimal places,
@@ -41,7 +42,8 @@ None.
   if that's all that they hold.
 - Planting a tag again at the same position changes nothing. At another position, it's refused.
 - An import records each line's status, even for a known seedling, and the last line for a tag wins.
-  It never moves a seedling. One bad line refuses all of it, and blank lines are skipped.
+  But a line that agrees with a seedling's latest finding changes nothing about it, unlike a `mark`.
+  An import never moves a seedling. One bad line refuses all of it, and blank lines are skipped.
 - A seedling has at most one finding for each date, which is a real day from 1900 to 2099, written
   YYYY-MM-DD. The clock plays no part, and a dead seedling may later be found alive.
 - In a survey, blank lines are skipped, and the last line for a tag wins. A malformed line or an

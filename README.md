@@ -46,6 +46,8 @@ dead earlier if it was dead, and otherwise unchecked. Survival is alive ÷ (aliv
 earlier). `show`, `list` and `totals` give a seedling's latest finding, if it has any, and `mark` and
 `import` can't contradict that. To correct a finding, enter a survey of its date again. Only a survey
 can take a finding away, so `remove` refuses a seedling until its findings are withdrawn with `none`.
+An import's line that agrees with the latest finding changes nothing, so it's harmless to import what
+`list` just printed.
 
 The percentage from `survival` reads low while a visit is unfinished, because all the earlier dead
 count already, and the living only count once they're seen. One visit read 26.6% with a tenth of the
@@ -137,6 +139,9 @@ pending.txt after a crash can lose a seedling too.
 - A survey in memory is refused if it has an unknown tag. Otherwise each tag's last line sets or
   withdraws its finding for that date, and nothing else changes. No other command makes a survey, and
   planting, moving and marking keep a known seedling's findings.
+- An import in memory changes nothing about a seedling that has findings, and is refused if a line
+  contradicts the latest. If every line gives a seedling's present position and status, as a listing
+  does, it's accepted and changes no seedling.
 - Recording two different dates for a seedling gives the same history in either order.
 - `survival` judges each seedling that it's given by the latest finding on or before TO, so a later
   one changes nothing. It counts each once, and as alive only if it was found alive between the
@@ -159,7 +164,8 @@ pending.txt after a crash can lose a seedling too.
   seen to be incomplete.
 - Which file a report of damage names, and which folders `init` takes for unused.
 - That `plant`, `move`, `mark`, `import` and `survey` save just the change in memory that was asked
-  for, and how an import applies its lines.
+  for, and what else an import does with new seedlings and those that have no findings.
+- That importing the text that `list` printed leaves every square's file as it was.
 - That `list`, `totals`, `survival` and `unchecked` are given all of the rectangle's seedlings, and no
   others.
 - Reading the command line and the input, what's printed, and the percentages.

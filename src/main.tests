@@ -210,9 +210,10 @@ test "once its findings are withdrawn, a seedling is as it was last marked" with
   with_register(three, () => {
     text = contents("square-ne.txt")
     _ = grove("survey 2026-06-10", "1 dead\n2 dead")
-    _ = grove(each("mark 1 dead", "import"), "1 0 0 dead")
+    (command, status) = each(("mark 1 dead", "dead"), ("import", "alive"))
+    _ = grove(command, "1 0 0 dead")
     _ = grove("survey 2026-06-10", "1 none\n2 none")
-    expect grove("list") == "1 0.00 0.00 dead\n2 5.12 5.12 alive\n3 10.00 10.00 alive\n"
+    expect grove("list") == "1 0.00 0.00 {status}\n2 5.12 5.12 alive\n3 10.00 10.00 alive\n"
     expect contents("square-ne.txt") == text
   })
 }
@@ -1364,7 +1365,7 @@ fn check_import(land: Land, edit trees: Map<Int, Tree>, lines: [Line]) {
     if not land.has(spot) or (known is some(own) and own != spot) { is_allowed = false }
     edit tree = imported.get_or_insert(line.tag, Tree { spot, is_alive: line.is_alive })
     if not tree.can_be_marked(line.is_alive) { is_allowed = false }
-    tree.is_alive = line.is_alive
+    if tree.findings().is_empty() { tree.is_alive = line.is_alive }
     input.add("{line.tag} {spot.text()} {status_word(line.is_alive)}\n")
   }
 

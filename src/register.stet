@@ -141,9 +141,18 @@ pub fn Register.import_lines(edit self, lines: [Seedling]) {
     succeeds and every tag: Tag { @by_tag.get(tag) == (old @by_tag).get(tag) }
   }
 
+  // A line that contradicts a seedling's latest finding is never accepted.
+  claim if succeeds {
+    every line in lines {
+      if (old @by_tag).get(line.tag) is some(was) {
+        was.history.findings().is_empty() or was.status() == line.marked
+      }
+    }
+  }
+
   for line in lines {
     @plant(line)
-    @mark(line.tag, line.marked)
+    if @find(line.tag).status() != line.marked { @mark(line.tag, line.marked) }
   }
 }
 
