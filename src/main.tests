@@ -248,6 +248,18 @@ test "a finding can be repaired by hand" with scenarios {
   })
 }
 
+test "a repair is given its last line, however the editor ends the file" with scenarios {
+  with_four_corners(() => {
+    whole = contents("square.txt")
+    ending = each("end 0", "end 0\n\n", "end 0341b080", "end 0341b080\n\n")
+    write_file("plot/square.txt", whole.replace("end 0341b080\n", ending))
+    outcome = run_command("plot list")
+    expect outcome.exit_code == 4 and outcome.stdout == ""
+    expect outcome.stderr.contains("`end 0341b080`")
+    expect outcome.stderr.contains("the file must end with exactly one newline")
+  })
+}
+
 test "a folder from before there were findings can be surveyed" with scenarios {
   on_new_machine(() => {
     write_file(
