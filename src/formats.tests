@@ -17,6 +17,49 @@ test "a file that's cut short or changed anywhere is incomplete" {
   expect parse_sheet("f", northwest, changed) fails Damage { .. }
 }
 
+table Blank | text: Str {
+  empty     | ""
+  spaces    | " \t"
+  windows   | "\r"
+  no_break  | "\u{a0}"
+}
+
+test "whatever is above an end line or blank below it, a message says how to complete the file" (
+  above: List<u8>,
+  checksum: Text?,
+  below: List<Blank>,
+) {
+  contents = concat([above, "\n"])
+  right = "end {crc.crc32(0, contents).hex(8)}"
+  end = if checksum is some(typed) { "end {typed.replace("\n", "")}" } else { right }
+  ending = below.first_items(each(0, 1, below.size)).map(blank => "\n{blank.text}").join("")
+  bytes = concat([contents, end, ending])
+  expect is_complete(bytes) == (end == right and ending == "\n")
+  _ = checked_contents("f", bytes) catch damage {
+    expect damage.problem.contains("`{right}`")
+    expect damage.problem.contains("checksum is wrong") == (end != right)
+    expect damage.problem.contains("must end with exactly one newline") == (ending != "\n")
+  }
+}
+
+test "a file is cut short if its last line that isn't blank is no end line" {
+  text = each("", "pending", "pending\nend", "pending\n end 0", "{sample}18 0 700 dead")
+  expect parse_pending("{text}{each("", "\n", "\n \n")}") fails Damage {
+    problem: "it's cut short",
+    ..,
+  }
+}
+
+test "an end line with nothing above it is never complete" {
+  ending = each("", "\n", "\n\n")
+  text = "end {each("0", "00000000")}{ending}"
+  expect not is_complete(text)
+  _ = parse_pending(text) catch damage {
+    expect damage.problem.starts_with("it has no heading; its lines add up to `end 00000000`")
+    expect damage.problem.contains("newline") == (ending != "\n")
+  }
+}
+
 test "a complete file is refused if it's another square's, or has a wrong line" {
   heading = square_heading(northwest)
   expect parse_sheet("f", root, sample) fails Damage {

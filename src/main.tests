@@ -260,6 +260,27 @@ test "a repair is given its last line, however the editor ends the file" with sc
   })
 }
 
+// Four children cover the land of square.txt, so that file only gets a warning.
+test "any kind of file can be repaired as its message says" with scenarios {
+  with_register(three, () => {
+    (name, exit_code) =
+      each(("register.txt", 4), ("pending.txt", 4), ("square-ne.txt", 4), ("square.txt", 0))
+    write_pending("1 0 0 alive")
+    if name == "square.txt" { restore_parent() }
+    listing = grove("list")
+    lines = Text(contents(name).cut_text("\nend ").0)
+    ending = each("\n", "", "\n\n", " \r\n\t")
+    write_file("plot/{name}", "{lines}\nend 0{ending}")
+
+    outcome = run_command("plot list")
+    expect outcome.exit_code == exit_code and outcome.stderr.starts_with("grove: {name}")
+    expect outcome.stderr.contains("exactly one newline") == (ending != "\n")
+    expect outcome.stderr.count("`") == 2
+    write_file("plot/{name}", "{lines}\n{outcome.stderr.split('`').list()[1]}\n")
+    expect grove("list") == listing
+  })
+}
+
 test "a folder from before there were findings can be surveyed" with scenarios {
   on_new_machine(() => {
     write_file(
