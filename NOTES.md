@@ -68,6 +68,8 @@ None.
 - A square is only reported as missing if no file above it or inside it could have its seedlings.
 - An incomplete file whose land is covered by its parent or its children gets a warning, and the next
   change renames it to NAME.damaged. If that's taken, it uses NAME.damaged-2, and so on.
+- If an incomplete file's last line that isn't blank begins with `end `, the message about it gives the
+  right last line, even if it's only that warning. A line of nothing but white space is blank.
 - `init` can be repeated with the same settings. It doesn't start afresh in a folder that has
   pending.txt, or any square but an empty first one. If such a folder has no register.txt, the other
   commands report that as missing, and `init` restores it. It takes the land and the capacity on

@@ -78,17 +78,19 @@ does. pending.txt overrides both. Every command reads the folder that way, and t
 tidies it, as does `grove FOLDER recover`.
 
 If a file is reported as damaged, correct its lines in an editor, and make `end 0` the last one. The
-next command's message then gives the right last line. If a parent and its children disagree, as
-they may after part of a backup is restored, move the older files out of the folder. The file that's
-named may be the newer one. To restore a backup, replace the whole folder, since an older file that
-replaces a newer one isn't noticed.
+next command's message then gives the right last line. The file must end with exactly one newline
+after it, and the message says so if it doesn't.
+
+If a parent and its children disagree, as they may after part of a backup is restored, move the older
+files out of the folder. The file that's named may be the newer one. To restore a backup, replace the
+whole folder, since an older file that replaces a newer one isn't noticed.
 
 ## What's proved
 
 The proofs are about the seedlings that each file holds. They stop at the text of the files, and at
 what the disk does with it. A seedling includes its findings, so whatever keeps it keeps them too.
-A file is *complete* if its checksum is right, and a square is *active* if its file is the one that
-counts for its land.
+A file is *complete* if it ends with the right checksum and one newline, and a square is *active* if
+its file is the one that counts for its land.
 
 No proof says that the files are the latest ones. If an older file is put back, even beside the newer
 ones, it can undo later changes or bring back a removed seedling, with no warning. Deleting
@@ -161,7 +163,7 @@ pending.txt after a crash can lose a seedling too.
   also killed as it runs.
 - That the lock is held to the end, so that simultaneous commands take turns.
 - The names and the text of the files: that what's written reads back, and that a damaged file is
-  seen to be incomplete.
+  seen to be incomplete and can be repaired as its message says.
 - Which file a report of damage names, and which folders `init` takes for unused.
 - That `plant`, `move`, `mark`, `import` and `survey` save just the change in memory that was asked
   for, and what else an import does with new seedlings and those that have no findings.

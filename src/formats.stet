@@ -21,6 +21,7 @@ pub const pending_name = "pending.txt"
 
 const settings_heading = "grove register 1"
 const pending_heading = "pending"
+const cut_short = "it's cut short"
 
 // Something in the register's folder that can't be trusted.
 pub data Damage { file: Text, problem: Text }
@@ -108,21 +109,49 @@ fn sealed(heading: Str, lines: Str) -> Text {
   "{contents}{end_line(contents)}\n"
 }
 
+// Returns what's before the last line that isn't blank, that line, and what's after it.
+fn around_last_line(bytes: [u8]) -> ([u8], [u8], [u8]) {
+  var stop = bytes.size
+  while bytes[..stop].find_last('\n') is some(newline) {
+    line = bytes[newline + 1..stop]
+    if line.utf8()?.is_blank() != true { return (bytes[..newline + 1], line, bytes[stop..]) }
+    stop = newline
+  }
+
+  ([], bytes[..stop], bytes[stop..])
+}
+
 // Returns all that comes before the checksum's line.
 fn checked_contents(file: Str, bytes: [u8]) -> [u8] {
-  some(lines) = bytes.strip_suffix("\n") else fail Damage { file, problem: "it's cut short" }
-  (_, last) = lines.cut_last('\n')
-  if last is not some(end) or not end.starts_with("end ") {
-    fail Damage { file, problem: "it's cut short" }
-  }
+  (contents, end, ending) = around_last_line(bytes)
+  if not end.starts_with("end ") { fail Damage { file, problem: cut_short } }
 
-  contents = lines[..lines.size - end.size]
   expected = end_line(contents)
-  if end != expected.bytes {
-    fail Damage { file, problem: "its checksum is wrong; its lines add up to `{expected}`" }
+  has_one_newline = ending == "\n".bytes
+  if not contents.is_empty() and end == expected.bytes and has_one_newline { return contents }
+
+  var problem = ""
+  if contents.is_empty() {
+    problem.add("it has no heading; ")
+  } else if end != expected.bytes {
+    problem.add("its checksum is wrong; ")
   }
 
-  contents
+  problem.add("its lines add up to `{expected}`")
+  if not has_one_newline {
+    problem.add(", and the file must end with exactly one newline")
+  }
+
+  fail Damage { file, problem }
+}
+
+// Says how an incomplete file should end, unless it's cut short.
+pub fn repair_advice(bytes: [u8]) -> Text? {
+  _ = checked_contents("", bytes) catch damage {
+    if damage.problem != cut_short { return damage.problem }
+  }
+
+  none
 }
 
 pub fn is_complete(bytes: [u8]) -> Bool {

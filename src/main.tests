@@ -550,10 +550,16 @@ test "a damaged pending.txt or register.txt stops everything, and is left alone"
   with_register(three, () => {
     write_pending("2 1 1 alive")
     name = each("pending.txt", "register.txt")
-    torn = contents(name).first_bytes(each(0, 24))
+    torn = contents(name).first_bytes(each(0, 23, 24))
     write_file("plot/{name}", torn)
     command = each("plant 4 1 1", "recover", "list", "totals --within 9 9 10 10")
-    expect_error(command, 4, "{name}: it's cut short")
+    problem = if torn.ends_with("\nend ") {
+      "its checksum is wrong; its lines add up to `end 7fd15a99`, and the file must end with exactly one newline"
+    } else {
+      "it's cut short"
+    }
+
+    expect_error(command, 4, "{name}: {problem}")
     expect contents(name) == torn
   })
 }

@@ -164,9 +164,12 @@ fn load(folder: io.Folder, settings: Settings, area: Rectangle) -> Recovered {
   }
 
   pending = read_if_present(folder, formats.pending_name)
-  found = recovery.recover(settings, Files { listed, contents, pending })
+  files = Files { listed, contents, pending }
+  found = recovery.recover(settings, files)
   for square in found.incomplete {
-    io.print_error("grove: {formats.name_of(square, root)} is incomplete, so it doesn't count")
+    var warning = "grove: {formats.name_of(square, root)} is incomplete, so it doesn't count"
+    if formats.repair_advice(files.contents[square]) is some(advice) { warning.add("; {advice}") }
+    io.print_error(warning)
   }
 
   // Someone who sees an interrupted change won't repeat it, even if they only see it in a refusal.
