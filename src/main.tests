@@ -1,8 +1,8 @@
 // These tests run the real main on a simulated machine.
 import crc
 import server/scenarios {
-  CommandResult, check_all_or_nothing, check_concurrent, power_loss, read_file, remove_file,
-  run_command, write_file,
+  CommandResult, HostProcess, check_all_or_nothing, check_concurrent, main_host, power_loss,
+  read_file, remove_file, run_command, start_command, wait, write_file,
 }
 
 fn on_new_machine(scene: fn()) { scenarios.run(main, autostart: false, scene) }
@@ -915,6 +915,27 @@ test "two commands at once act as if one ran after the other" (
 
 test "two people can't start different registers in one folder" with scenarios {
   on_new_machine(() => check_concurrent("plot init 0 0 10 10", "plot init 1 1 5 5"))
+}
+
+// Takes the folder's lock as a slow command would: shared for a read, or alone for a change.
+fn occupy(shared: Bool) -> io.Lock {
+  main_host().run_function(() => io.lock("plot/", shared: shared) catch _ { panic("it's free") })
+}
+
+const waiting_message = "grove: another command is using the register; still waiting\n"
+
+test "a command that has waited 10 s says so once, and goes on waiting" with scenarios {
+  with_register(three, () => {
+    lines = Sample.all.map(sample => Text(sample.line)) + ["init 0 0 10 10 --capacity 2"]
+    lock = occupy(shared: false)
+    command = start_command("plot {lines[each(0..lines.size)]}")
+    command.close_input()
+    expect command.wait_for_exit(9.8s) is none and command.stderr() == ""
+    expect command.wait_for_exit(0.4s) is none and command.stderr() == waiting_message
+    expect command.wait_for_exit(30s) is none
+    _ = take lock
+    expect command.wait_for_exit(1s) == 0 and command.stderr() == waiting_message
+  })
 }
 
 const histories: List<Text> = ["plot history 1", "plot history 2"]
