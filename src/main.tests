@@ -938,6 +938,77 @@ test "a command that has waited 10 s says so once, and goes on waiting" with sce
   })
 }
 
+type Arrival = reader | planter | killed_planter
+type Gap = Int where 1 <= it <= 40  // In tenths of a second.
+
+test "during a slow read, a command waits for the changes that came before it, and no others" (
+  arrivals: [(Arrival, Gap); 6],
+) with scenarios {
+  set_time_limit(120s)
+  with_register([], () => {
+    lock = occupy(shared: true)
+    var planted = "", waiting = List<(HostProcess, Text)>()
+    for tag, (arrival, gap) in arrivals {
+      command =
+        start_command(if arrival is :reader { "plot list" } else { "plot plant {tag} {tag} 1" })
+      exit_code = command.wait_for_exit(100ms * gap)
+      if arrival is :reader and planted.is_empty() {
+        expect exit_code == 0 and command.stdout() == ""
+        continue
+      }
+
+      expect exit_code is none
+      match arrival {
+        :reader => waiting.push((command, planted))
+        :planter => {
+          planted.add("{tag} {tag}.00 1.00 alive\n")
+          waiting.push((command, ""))
+        }
+        :killed_planter => command.signal(:kill)
+      }
+    }
+
+    _ = take lock
+    for (command, earlier) in waiting {
+      expect command.wait_for_exit(2s) == 0 and command.stdout().starts_with(earlier)
+    }
+
+    expect grove("list") == planted
+  })
+}
+
+test "changes that keep arriving don't shut a read out" with scenarios {
+  with_register([], () => {
+    var planters = List<HostProcess>(), reader: HostProcess? = none
+    for tag in 0..60 {
+      planters.push(start_command("plot plant {tag} 1 1"))
+      wait(10ms)
+      if tag == 4 { reader = start_command("plot show 3") }
+    }
+
+    expect reader?.wait_for_exit(1s) == 0 and planters[59].exit_code() is none
+    for planter in planters { expect planter.wait_for_exit(10s) == 0 }
+  })
+}
+
+test "a read that waits behind a change and then for the lock only says so once" with scenarios {
+  with_register(three, () => {
+    lock = occupy(shared: false)
+    change = start_command("plot mark 1 dead")
+    wait(1s)
+    reader = start_command("plot show 1")
+    behind_first = each(6s, 10.1s)
+    wait(behind_first)
+    change.signal(:kill)
+    wait(10.2s - behind_first)
+    expect reader.stderr() == waiting_message
+    wait(15s)
+    _ = take lock
+    expect reader.wait_for_exit(1s) == 0 and reader.stderr() == waiting_message
+    expect reader.stdout() == "1 0.00 0.00 alive\n"
+  })
+}
+
 const histories: List<Text> = ["plot history 1", "plot history 2"]
 
 fn survey_twice() {
