@@ -21,6 +21,7 @@ None.
 11. A removal takes out just the seedling that's named. Every other one stays as it was, even at the
     same position.
 12. Importing what `list` just printed changes no answer, now or after any later survey.
+13. Reads that keep arriving can't shut a change out.
 
 ## Other rules
 - A position is meters east and north on a flat grid, such as UTM. It has at most two decimal places,
@@ -62,7 +63,8 @@ None.
   damage. So is a pending.txt that both lists a seedling and removes it.
 - If an interrupted removal was recorded, repeating it is refused as for an unknown tag, and changes
   no file. The seedling's line may then stay in its square's file until the next change or `recover`.
-- A command waits for any other that's changing the register.
+- A change that's suspended, as by Ctrl-Z, keeps later commands waiting, even if it was still waiting
+  for its own turn. Turns are only kept among commands on one machine.
 - A damaged square stops every change. A search of a rectangle that doesn't touch it still works,
   unless a square is missing too, or parent and child files lie side by side.
 - A square is only reported as missing if no file above it or inside it could have its seedlings.

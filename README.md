@@ -59,6 +59,11 @@ written, or 141 if that's a closed pipe. A change that exits with 0 is on the di
 sure that a command finished, it's safe to repeat it. If a removal was recorded the first time, the
 repeat exits with 1 and says that there's no such seedling.
 
+Several people can work at once. Reads run side by side, and changes take turns in the order that they
+came. A change waits for the reads that came before it, and reads that come later wait for the change.
+A command that has waited 10 s says so once, on standard error, and goes on waiting. One that's killed
+keeps nobody waiting.
+
 With a million seedlings, a change took 0.6 s and 250 MB, since it reads every square. Totals for
 one hectare took 0.02 s, since they read only the squares that it touches. After five surveys of them
 all, a change took 1.3 s and 520 MB, `survival` 0.9 s, and a sixth survey 7 s and 1.1 GB.
@@ -129,6 +134,8 @@ pending.txt after a crash can lose a seedling too.
   been saved, if there's anything to record, and incomplete files have been set aside. It removes no
   square until the step that writes the new ones has succeeded, and then just those that it planned
   to. It removes pending.txt after that, and doesn't succeed until it has.
+- No command tries for the lock unless its latest look found no earlier change waiting or running.
+  That the look finds them is only tested.
 - A command that finds a change in pending.txt asks the disk to keep it before going on. Only the
   asking is proved: on a failing disk, a command that only reads will warn and still answer.
 - `init` writes a square only after it has found the folder unused. In any other folder it writes
@@ -161,7 +168,8 @@ pending.txt after a crash can lose a seedling too.
   above. That's simulated at the file operations of splits, rejoins, moves, removals and surveys,
   of a `recover` or a change that follows a crash, and of setting a file aside. The built program is
   also killed as it runs.
-- That the lock is held to the end, so that simultaneous commands take turns.
+- That the lock is held to the end, so that simultaneous commands take turns. That reads can't shut a
+  change out, nor changes a read, and what a long wait prints.
 - The names and the text of the files: that what's written reads back, and that a damaged file is
   seen to be incomplete and can be repaired as its message says.
 - Which file a report of damage names, and which folders `init` takes for unused.

@@ -19,6 +19,7 @@ claim never uses files except [
   files.read,
   io.Folder.open_to_edit,
   io.Folder.lock,
+  system.Disk.lock,
   io.Folder.sync,
   file_changes.remove_temps,
   store.create,
@@ -27,6 +28,9 @@ claim never uses files except [
 
 // And nothing works out the register from them in any other way.
 claim never uses recovery.recover except [store.load]
+
+// No command takes the lock without waiting for its turn.
+claim never uses io.Folder.lock except [store.wait_for_turn]
 
 // No command replaces a whole seedling, which could lose its findings.
 claim never uses Register.put except [store.load, Register.plant, Register.move, Register.mark]

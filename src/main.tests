@@ -1,5 +1,6 @@
 // These tests run the real main on a simulated machine.
 import crc
+import file_details
 import server/scenarios {
   CommandResult, HostProcess, check_all_or_nothing, check_concurrent, main_host, power_loss,
   read_file, remove_file, run_command, start_command, wait, write_file,
@@ -1006,6 +1007,24 @@ test "a read that waits behind a change and then for the lock only says so once"
     _ = take lock
     expect reader.wait_for_exit(1s) == 0 and reader.stderr() == waiting_message
     expect reader.stdout() == "1 0.00 0.00 alive\n"
+  })
+}
+
+test "reads work side by side on a folder that can't be written" with scenarios {
+  with_register(three, () => {
+    sample = each<Sample>(:show, :history, :list, :totals, :survival, :unchecked, :squares)
+    usual = grove(sample.line)
+    _lock = occupy(shared: true)
+    main_host().run_function(() => {
+      {
+        for name in io.list_names("plot") { file_details.chmod("plot/{name}", 0o444) }
+        file_details.chmod("plot", 0o555)
+      } catch _ {
+        panic("the files are ours")
+      }
+    })
+
+    expect grove(sample.line) == usual
   })
 }
 

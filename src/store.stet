@@ -2,6 +2,9 @@
 // register that exists.
 import file_changes
 import io
+import system { Disk }
+import tasks
+import unix { Process }
 import ./formats { Damage, Settings }
 import ./geometry { Rectangle, Square }
 import ./layout { Sheet }
@@ -22,6 +25,7 @@ pub fn create(path: Path, settings: Settings) {
     io.make_folders,
     io.Folder.open_to_edit,
     io.Folder.lock,
+    Disk.lock,
     io.Folder.sync,
     io.Folder.save,
   ]
@@ -36,7 +40,7 @@ pub fn create(path: Path, settings: Settings) {
 
   io.make_folders(path)
   folder = io.Folder.open_to_edit(path)
-  _lock = folder.lock()
+  _lock = wait_for_turn(folder, shared: false)
   if read_if_present(folder, formats.settings_name) is some(bytes) {
     existing = formats.parse_settings(bytes)
     folder.sync()
@@ -71,11 +75,11 @@ fn is_unused(folder: io.Folder) -> Bool {
 // Reads the register without changing any file, even after a crash. Given an area, it may leave out
 // the seedlings that are elsewhere.
 pub fn read(path: Path, area: Rectangle = geometry.everywhere) -> Recovered {
-  claim never uses files except [files.read, io.Folder.lock, io.Folder.sync]
+  claim never uses files except [files.read, io.Folder.lock, Disk.lock, io.Folder.sync]
   claim before load(_, _, _) { io.Folder.lock returned _ }
 
   folder = io.Folder.open_to_read(path)
-  _lock = folder.lock(shared: true)
+  _lock = wait_for_turn(folder, shared: true)
   load(folder, read_settings(folder), area)
 }
 
@@ -100,7 +104,7 @@ pub fn change<E>(path: Path, make_change: fn(edit Register) fails E) {
   claim if succeeds { commit returned _ }
 
   folder = io.Folder.open_to_edit(path)
-  _lock = folder.lock()
+  _lock = wait_for_turn(folder, shared: false)
   settings = read_settings(folder)
   found = load(folder, settings, geometry.everywhere)
   var changed = copy found.register
@@ -109,6 +113,52 @@ pub fn change<E>(path: Path, make_change: fn(edit Register) fails E) {
   commit(folder, found.root, Plan(settings.capacity, found, changed)) catch e {
     fail Problem.interrupted(e)
   }
+}
+
+// Locks the folder, once the changes that came earlier are done. The lock alone would let reads
+// that keep overlapping shut a change out.
+//
+// So there's a queue, in which a command's place is the time when it came. A change holds its place
+// until `folder` is closed, by locking that byte of the folder. Such a lock is independent of the
+// folder's own, needs no file, and ends if the command is killed.
+fn wait_for_turn(folder: io.Folder, shared: Bool) -> io.Lock {
+  claim before io.Folder.lock(_, _, _) { last has_change_before returned false }
+
+  started = Clock.monotonic()
+  place = Process.read_clock(:since_boot)
+  if not shared and Disk.lock(folder.handle, place, 1, :shared) is :failed(reason) {
+    fail folder.error("", reason)
+  }
+
+  var has_said_so = false
+  loop {
+    if not has_change_before(folder, place) and lock_if_free(folder, shared) is some(lock) {
+      return lock
+    }
+
+    waited = Clock.monotonic() - started
+    if waited >= 10s and not has_said_so {
+      io.print_error("grove: another command is using the register; still waiting")
+      has_said_so = true
+    }
+
+    // A long wait looks less often, to spare the battery.
+    if tasks.sleep((waited / 1000).clamp(1ms, 50ms)) is not :woke {
+      fail folder.error("", :canceled)
+    }
+  }
+}
+
+fn has_change_before(folder: io.Folder, place: Int) -> Bool {
+  match Disk.is_locked(folder.handle, 0, place) {
+    :locked => true
+    :unlocked => false
+    :failed(reason) => fail folder.error("", reason)
+  }
+}
+
+fn lock_if_free(folder: io.Folder, shared: Bool) -> io.Lock? {
+  folder.lock(0s, shared) catch io.Error { reason: :busy, .. } { return none }
 }
 
 fn read_if_present(folder: io.Folder, name: Str) -> List<u8>? {

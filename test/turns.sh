@@ -19,3 +19,10 @@ test "$("$PROGRAM" hill show 1)" = "1 1.00 0.00 dead"
 rm reporting
 wait
 test ! -e failed
+
+# During a slow read, a change is killed as it waits. The read behind it then goes ahead.
+exec 9< hill
+flock --shared 9
+timeout -s KILL 2 "$PROGRAM" hill mark 2 dead 9<&- &
+sleep 1
+test "$(timeout 30 "$PROGRAM" hill show 2)" = "2 2.00 0.00 alive"
