@@ -36,3 +36,46 @@ PATH="$PWD/slow:$PATH" sh recipe > printed
 test "$(timeout 30 cat moved)" = 0
 test "$(list_backup)" = "$before"
 test "$(grove hill show 1)" = "1 95.00 95.00 alive"
+
+# A copy that fails or is killed partway isn't named as a backup.
+for ending in 'exit 1' 'kill -KILL $$'; do
+  printf '#!/bin/sh\ncommand -p cp hill/register.txt "$3"\n%s\n' "$ending" > slow/cp
+  if PATH="$PWD/slow:$PATH" sh recipe > printed; then exit 1; fi
+  rm -r hill-*.part
+  test ! -e hill-*
+done
+
+# A backup lets a waiting change go first, as a read does.
+exec 9< hill
+flock --shared 9
+grove hill mark 2 dead &
+sleep 1
+sh recipe > printed &
+sleep 1
+flock --unlock 9
+wait
+list_backup | grep -x '2 90.00 10.00 dead' > printed
+
+# Whenever it's made, a backup has all or none of each change. These ones split and rejoin a chain of
+# squares, or mark seedlings in two, and some are killed partway.
+touch working
+trap 'rm -f working; wait' EXIT
+grove hill mark 2 alive
+while [ -e working ]; do
+  for limit in 0.004 0.008 0.016 0.032 10; do
+    for place in '20.01 20' '95 95'; do timeout -s KILL $limit grove hill move 1 $place || true; done
+    for status in dead alive; do
+      printf "%s $status\n" '2 90 10' '3 10 90' | timeout -s KILL $limit grove hill import || true
+    done
+  done
+done 2> killed &
+printf '%s 20 20 alive\n' 6 7 8 | grove hill import
+unchanged=$(grove hill list | tail -n +4)
+
+for round in $(seq 1 40); do
+  sh recipe > printed
+  list_backup > listing
+  head -n 3 listing | xargs |
+    grep -Eqx '1 (20.01 20.00|95.00 95.00) alive 2 90.00 10.00 (alive|dead) 3 10.00 90.00 \2'
+  test "$(tail -n +4 listing)" = "$unchanged"
+done
