@@ -68,6 +68,27 @@ With a million seedlings, a change took 0.6 s and 250 MB, since it reads every s
 one hectare took 0.02 s, since they read only the squares that it touches. After five surveys of them
 all, a change took 1.3 s and 520 MB, `survival` 0.9 s, and a sixth survey 7 s and 1.1 GB.
 
+## Backing up
+
+This is safe while others work. Run it in the folder that holds `hill`.
+
+    grove hill totals    # lets any change that's waiting go first
+    backup=hill-$(date +%F-%H%M%S)
+    mkdir "$backup.part" &&
+      flock --shared hill/ cp -a hill/. "$backup.part" &&
+      sync -f "$backup.part" && mv -T "$backup.part" "$backup" && sync .
+
+It makes a folder such as hill-2027-01-07-153000, which holds each change completely or not at all,
+and which `grove` can open. `flock` takes the same lock as a read, so reads carry on, and changes wait
+until the copy is made. A folder whose name ends in .part is an unfinished backup, so delete it.
+
+A plain copy, by `cp`, `tar`, `rsync` or a file manager, is unsafe if any command may change the
+register while it runs. It can take some squares from before a change and others from after it, and
+then lack a seedling, though it opens with no warning. So can a copy that leaves out pending.txt.
+
+To restore a backup, replace the whole folder while nobody is using it, since an older file that
+replaces a newer one isn't noticed.
+
 ## The files, and what a crash leaves
 
 register.txt has the land and the capacity. A square's file is named for the quarters that lead to
@@ -87,8 +108,7 @@ next command's message then gives the right last line. The file must end with ex
 after it, and the message says so if it doesn't.
 
 If a parent and its children disagree, as they may after part of a backup is restored, move the older
-files out of the folder. The file that's named may be the newer one. To restore a backup, replace the
-whole folder, since an older file that replaces a newer one isn't noticed.
+files out of the folder. The file that's named may be the newer one.
 
 ## What's proved
 
@@ -170,6 +190,8 @@ pending.txt after a crash can lose a seedling too.
   also killed as it runs.
 - That the lock is held to the end, so that simultaneous commands take turns. That reads can't shut a
   change out, nor changes a read, and what a long wait prints.
+- That a backup holds all or none of each change. test/backup.sh runs the lines above, while other
+  commands change the register and are killed.
 - The names and the text of the files: that what's written reads back, and that a damaged file is
   seen to be incomplete and can be repaired as its message says.
 - Which file a report of damage names, and which folders `init` takes for unused.

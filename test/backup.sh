@@ -62,7 +62,7 @@ touch working
 trap 'rm -f working; wait' EXIT
 grove hill mark 2 alive
 while [ -e working ]; do
-  for limit in 0.004 0.008 0.016 0.032 10; do
+  for limit in 0.002 0.003 0.005 0.020 10; do
     for place in '20.01 20' '95 95'; do timeout -s KILL $limit grove hill move 1 $place || true; done
     for status in dead alive; do
       printf "%s $status\n" '2 90 10' '3 10 90' | timeout -s KILL $limit grove hill import || true
@@ -72,7 +72,7 @@ done 2> killed &
 printf '%s 20 20 alive\n' 6 7 8 | grove hill import
 unchanged=$(grove hill list | tail -n +4)
 
-for round in $(seq 1 40); do
+for round in $(seq 1 100); do
   sh recipe > printed
   list_backup > listing
   head -n 3 listing | xargs |
