@@ -22,13 +22,15 @@ None.
     same position.
 12. Importing what `list` just printed changes no answer, now or after any later survey.
 13. Reads that keep arriving can't shut a change out.
+14. A backup that's made as README.md says holds each change completely or not at all.
 
 ## Other rules
 - A position is meters east and north on a flat grid, such as UTM. It has at most two decimal places,
   and is within a billion meters of 0. It's never rounded.
 - A seedling is identified by the whole number on its tag, which field staff supply.
 - A rectangle includes all four edges, so two that share an edge both count a seedling that's on it.
-- An option that's given twice makes the command line wrong, even if its values are equal.
+- An option that's given twice makes the command line wrong, even if its values are equal. `--help`
+  prints the help as soon as it's read, whatever follows it.
 - A square is crowded if it has more seedlings than the capacity. Four neighbors are sparse if they
   have at most half the capacity together. Findings don't count toward either.
 - The land includes its edges. A seedling can't be planted or moved outside it.

@@ -60,7 +60,7 @@ sure that a command finished, it's safe to repeat it. If a removal was recorded 
 repeat exits with 1 and says that there's no such seedling.
 
 Several people can work at once. Reads run side by side, and changes take turns in the order that they
-came. A change waits for the reads that came before it, and reads that come later wait for the change.
+came. A change waits for the reads that are already running, and later reads wait for the change.
 A command that has waited 10 s says so once, on standard error, and goes on waiting. One that's killed
 keeps nobody waiting.
 
@@ -188,8 +188,8 @@ pending.txt after a crash can lose a seedling too.
   above. That's simulated at the file operations of splits, rejoins, moves, removals and surveys,
   of a `recover` or a change that follows a crash, and of setting a file aside. The built program is
   also killed as it runs.
-- That the lock is held to the end, so that simultaneous commands take turns. That reads can't shut a
-  change out, nor changes a read, and what a long wait prints.
+- That the lock is held to the end, so that simultaneous commands take turns. That a change gets
+  its turn while reads keep arriving, as a read does among changes, and what a long wait prints.
 - That a backup holds all or none of each change. test/backup.sh runs the lines above, while other
   commands change the register and are killed.
 - The names and the text of the files: that what's written reads back, and that a damaged file is
