@@ -3,8 +3,6 @@
 import file_changes
 import io
 import system { Disk }
-import tasks
-import unix { Process }
 import ./formats { Damage, Settings }
 import ./geometry { Rectangle, Square }
 import ./layout { Sheet }
@@ -125,7 +123,7 @@ fn wait_for_turn(folder: io.Folder, shared: Bool) -> io.Lock {
   claim before io.Folder.lock(_, _, _) { last has_change_before returned false }
 
   started = Clock.monotonic()
-  place = Process.read_clock(:since_boot)
+  place = Clock.monotonic_micros()  // On Linux, every process counts this from boot.
   if not shared and Disk.lock(folder.handle, place, 1, :shared) is :failed(reason) {
     fail folder.error("", reason)
   }
@@ -143,7 +141,7 @@ fn wait_for_turn(folder: io.Folder, shared: Bool) -> io.Lock {
     }
 
     // A long wait looks less often, to spare the battery.
-    if tasks.sleep((waited / 1000).clamp(1ms, 50ms)) is not :woke {
+    if Timer.sleep((waited / 1000).clamp(1ms, 50ms)) is not :woke {
       fail folder.error("", :canceled)
     }
   }
