@@ -1,31 +1,13 @@
 // These tests run the real main on a simulated machine.
-import crc
 import file_details
 import server/scenarios {
   CommandResult, HostProcess, check_all_or_nothing, check_concurrent, main_host, power_loss,
   read_file, remove_file, run_command, start_command, wait, write_file,
 }
-
-fn on_new_machine(scene: fn()) { scenarios.run(main, autostart: false, scene) }
-
-// Runs a command that has to succeed, and returns what it prints.
-fn grove(command: Str, input: Str = "") -> Text {
-  outcome = run_command("plot {command}", input: input)
-  expect outcome.stderr == "" and outcome.exit_code == 0
-  outcome.stdout
-}
-
-fn expect_error(command: Str, exit_code: Int, message: Str) {
-  expect run_command("plot {command}") == CommandResult { exit_code, stderr: "grove: {message}\n" }
-}
-
-// The first square is 10.24 m wide, so its quarters meet at 5.12 5.12.
-fn with_register(commands: [Text], scene: fn()) {
-  on_new_machine(() => {
-    _ = grove("init 0 0 10 10 --capacity 2")
-    for command in commands { _ = grove(command) }
-    scene()
-  })
+import ./tests/helpers {
+  Sample, alive_at, file_text, expect_both_surveys, expect_error, four_squares, grove, interrupt,
+  on_new_machine, one_square, restore_parent, survey_twice, three, with_four_corners, with_register,
+  write_pending,
 }
 
 test "a crowded square's file is replaced by four" with scenarios {
@@ -65,15 +47,6 @@ test "a wrong command line exits with 2" with scenarios {
   })
 }
 
-// One full square, with a seedling near each corner of the land.
-fn with_four_corners(scene: fn()) {
-  on_new_machine(() => {
-    _ = grove("init 0 0 100 100 --capacity 4")
-    _ = grove("import", alive_at(["10 10", "90 10", "10 90", "90 90"]))
-    scene()
-  })
-}
-
 fn expect_repeat_refused(command: Str, option: Str) {
   outcome = run_command("plot {command}")
   expect outcome.exit_code == 2 and outcome.stdout == ""
@@ -95,8 +68,6 @@ test "a second --capacity is refused, and creates nothing" with scenarios {
     expect run_command("plot list").stderr.contains("no such file or folder")
   })
 }
-
-const three: List<Text> = ["plant 1 0 0", "plant 2 5.12 5.12", "plant 3 10 10"]
 
 test "totals count the seedlings in a rectangle and on its edges" with scenarios {
   with_register(three, () => {
@@ -133,8 +104,7 @@ test "one bad line refuses the whole import" with scenarios {
       ("1 2 2 alive", "seedling 1 is already planted at 1.00 1.00"),
       ("2 11 1 alive", "11.00 1.00 is outside the land, which is 0.00 0.00 10.00 10.00"),
     )
-    expect run_command("plot import", input: "1 1 1 alive\n\n{line}\n")
-      == CommandResult { exit_code: 1, stderr: "grove: {message}\n" }
+    expect_error("import", 1, message, input: "1 1 1 alive\n\n{line}\n")
     expect grove("list") == ""
   })
 }
@@ -165,8 +135,7 @@ test "one bad line refuses the whole survey" with scenarios {
       ("4 alive", "line 3: there's no seedling 4"),
       ("4 none", "line 3: there's no seedling 4"),
     )
-    expect run_command("plot survey 2026-06-10", input: "1 dead\n\n{line}\n3 dead\n")
-      == CommandResult { exit_code: 1, stderr: "grove: {message}\n" }
+    expect_error("survey 2026-06-10", 1, message, input: "1 dead\n\n{line}\n3 dead\n")
     expect grove("history 1") == "" and grove("history 3") == ""
   })
 }
@@ -198,24 +167,21 @@ test "a mark or an import can't contradict the latest finding" with scenarios {
     _ = grove("survey 2025-06-12", "1 alive")
     (command, input) =
       each(("mark 1 alive", ""), ("import", "4 1 1 alive\n1 0 0 alive\n1 0 0 dead\n"))
-    expect run_command("plot {command}", input: input) == CommandResult {
-      exit_code: 1,
-      stderr: "grove: seedling 1 was found dead on 2026-06-10; only a survey can change that\n",
-    }
-
+    message = "seedling 1 was found dead on 2026-06-10; only a survey can change that"
+    expect_error(command, 1, message, input: input)
     expect grove("totals") == "3 planted, 2 alive, 1 dead, 66.6% survival\n"
   })
 }
 
 test "once its findings are withdrawn, a seedling is as it was last marked" with scenarios {
   with_register(three, () => {
-    text = contents("square-ne.txt")
+    text = file_text("square-ne.txt")
     _ = grove("survey 2026-06-10", "1 dead\n2 dead")
     (command, status) = each(("mark 1 dead", "dead"), ("import", "alive"))
     _ = grove(command, "1 0 0 dead")
     _ = grove("survey 2026-06-10", "1 none\n2 none")
     expect grove("list") == "1 0.00 0.00 {status}\n2 5.12 5.12 alive\n3 10.00 10.00 alive\n"
-    expect contents("square-ne.txt") == text
+    expect file_text("square-ne.txt") == text
   })
 }
 
@@ -240,7 +206,7 @@ test "a finding can be repaired by hand" with scenarios {
   with_register(["plant 1 1 1"], () => {
     _ = grove("survey 2026-06-10", "1 dead")
     lines = "square 0.00 0.00 10.24\n1 1.00 1.00 alive 2026-06-10 dead"
-    expect contents("square.txt").starts_with("{lines}\nend ")
+    expect file_text("square.txt").starts_with("{lines}\nend ")
     write_file("plot/square.txt", "{lines} 2025-06-12 alive\nend 0\n")
     [_, end, _] = run_command("plot history 1").stderr.split('`').map(part => Text(part))
       else panic("it quotes the last line")
@@ -251,7 +217,7 @@ test "a finding can be repaired by hand" with scenarios {
 
 test "a repair is given its last line, however the editor ends the file" with scenarios {
   with_four_corners(() => {
-    whole = contents("square.txt")
+    whole = file_text("square.txt")
     ending = each("end 0", "end 0\n\n", "end 0341b080", "end 0341b080\n\n")
     write_file("plot/square.txt", whole.replace("end 0341b080\n", ending))
     outcome = run_command("plot list")
@@ -269,7 +235,7 @@ test "any kind of file can be repaired as its message says" with scenarios {
     write_pending("1 0 0 alive")
     if name == "square.txt" { restore_parent() }
     listing = grove("list")
-    lines = Text(contents(name).cut_text("\nend ").0)
+    lines = Text(file_text(name).cut_text("\nend ").0)
     ending = each("\n", "", "\n\n", " \r\n\t")
     write_file("plot/{name}", "{lines}\nend 0{ending}")
 
@@ -306,8 +272,12 @@ test "a folder from before there were findings can be surveyed" with scenarios {
       == ""
     expect grove("survey 2025-06-12", "1 dead\n2 alive\n3 alive\n4 alive\n7 dead\n") == ""
     expect grove("survey 2026-06-10", "4 none\n5 none\n") == ""
-    expect run_command("plot survey 2026-06-11", input: "4 dead\n\n99 alive\n")
-      == CommandResult { exit_code: 1, stderr: "grove: line 3: there's no seedling 99\n" }
+    expect_error(
+      "survey 2026-06-11",
+      1,
+      "line 3: there's no seedling 99",
+      input: "4 dead\n\n99 alive\n",
+    )
     expect_error(
       "mark 2 alive",
       1,
@@ -360,7 +330,7 @@ test "a mistaken seedling is removed from an older folder, and squares rejoin" w
     write_file("plot/square-sw.txt", "{kept}41 20.00 20.00 alive\nend fcaa72cf\n")
 
     expect grove("remove 41") == ""
-    expect contents("square-sw.txt").starts_with("{kept}end ")
+    expect file_text("square-sw.txt").starts_with("{kept}end ")
     expect grove("survival 2026-06-01 2026-06-30")
       == "4 planted, 1 alive, 0 dead, 0 dead earlier, 3 unchecked, 100.0% survival\n"
     expect_error("remove 41", 1, "there's no seedling 41")
@@ -414,30 +384,6 @@ test "remove is in the help, and takes one tag" with scenarios {
   })
 }
 
-const four_squares = """
-  square-sw.txt 0.00 0.00 5.12 1
-  square-se.txt 5.12 0.00 5.12 0
-  square-nw.txt 0.00 5.12 5.12 0
-  square-ne.txt 5.12 5.12 5.12 2
-
-  """
-const one_square = "square.txt 0.00 0.00 10.24 3\n"
-
-fn contents(name: Str) -> Text { read_file("plot/{name}") else panic("{name} is missing") }
-
-fn write_pending(line: Str) {
-  text = "pending\n{line}\n"
-  write_file("plot/pending.txt", "{text}end {crc.crc32(0, text).hex(8)}\n")
-}
-
-// Puts the parent of `three` back beside its four children.
-fn restore_parent(status_of_first: Status = :alive) {
-  lines = ["1 0 0 {status_of_first.name}", "2 5.12 5.12 alive", "3 10 10 alive"]
-  square = geometry.Square { west: 0, south: 0, side: 10.24 }
-  seedlings = lines.filter_map(line => formats.parse_seedling(line))
-  write_file("plot/square.txt", formats.sheet_text(layout.Sheet { square, seedlings }))
-}
-
 test "squares rejoin when their seedlings turn out to share one position" with scenarios {
   with_register(three, () => {
     expect grove("squares") == four_squares
@@ -477,7 +423,7 @@ test "a half-written child is reported and set aside" with scenarios {
     expect run_command("plot squares") == CommandResult { stdout: one_square, stderr }
     expect run_command("plot recover") == CommandResult { stderr }
     expect grove("squares") == four_squares
-    expect contents("square-ne.txt.damaged").ends_with("2 5.1")
+    expect file_text("square-ne.txt.damaged").ends_with("2 5.1")
   })
 }
 
@@ -488,9 +434,9 @@ test "a file that's set aside doesn't replace an earlier one" with scenarios {
       expect run_command("plot recover").exit_code == 0
     }
 
-    expect contents("square-ne.txt.damaged") == "first"
-    expect contents("square-ne.txt.damaged-2") == "second"
-    expect contents("square-ne.txt.damaged-3") == "third"
+    expect file_text("square-ne.txt.damaged") == "first"
+    expect file_text("square-ne.txt.damaged-2") == "second"
+    expect file_text("square-ne.txt.damaged-3") == "third"
   })
 }
 
@@ -509,7 +455,7 @@ test "a pending removal counts at once, and the next change finishes it" with sc
     expect grove("list --within 5 5 10 10") == "3 10.00 10.00 alive\n"
     expect_error("show 2", 1, "there's no seedling 2")
     _ = grove(each("recover", "mark 1 alive"))
-    expect read_file("plot/pending.txt") is none and not contents("square-ne.txt").contains("\n2 ")
+    expect read_file("plot/pending.txt") is none and not file_text("square-ne.txt").contains("\n2 ")
     expect grove("list") == "1 0.00 0.00 alive\n3 10.00 10.00 alive\n"
   })
 }
@@ -519,7 +465,7 @@ test "a damaged square stops every change, but not totals elsewhere" with scenar
     write_file("plot/square-sw.txt", "")
     expect_error(each("plant 4 9 1", "recover", "totals"), 4, "square-sw.txt: it's cut short")
     expect grove("totals --within 5.12 0 10 10") == "2 planted, 2 alive, 0 dead, 100.0% survival\n"
-    expect contents("square-sw.txt") == ""
+    expect file_text("square-sw.txt") == ""
   })
 }
 
@@ -551,7 +497,7 @@ test "a damaged pending.txt or register.txt stops everything, and is left alone"
   with_register(three, () => {
     write_pending("2 1 1 alive")
     name = each("pending.txt", "register.txt")
-    torn = contents(name).first_bytes(each(0, 23, 24))
+    torn = file_text(name).first_bytes(each(0, 23, 24))
     write_file("plot/{name}", torn)
     command = each("plant 4 1 1", "recover", "list", "totals --within 9 9 10 10")
     problem = if torn.ends_with("\nend ") {
@@ -561,7 +507,7 @@ test "a damaged pending.txt or register.txt stops everything, and is left alone"
     }
 
     expect_error(command, 4, "{name}: {problem}")
-    expect contents(name) == torn
+    expect file_text(name) == torn
   })
 }
 
@@ -582,24 +528,6 @@ test "whichever file is lost or emptied, a command names it and leaves it so" wi
   })
 }
 
-// One of each command that needs a register.
-table Sample | line: Str {
-  plant      | "plant 4 1 1"
-  mark       | "mark 1 dead"
-  move       | "move 1 9 1"
-  remove     | "remove 1"
-  import     | "import"
-  survey     | "survey 2026-06-10"
-  show       | "show 1"
-  history    | "history 1"
-  list       | "list"
-  totals     | "totals"
-  survival   | "survival 2026-06-01 2026-06-30"
-  unchecked  | "unchecked 2026-06-01 2026-06-30"
-  squares    | "squares"
-  recover    | "recover"
-}
-
 test "a folder whose init never finished has no register" with scenarios {
   with_register([], () => {
     remove_file("plot/register.txt")
@@ -616,7 +544,7 @@ test "init doesn't write over a damaged register.txt" with scenarios {
   with_register(three, () => {
     write_file("plot/register.txt", "")
     expect_error("init 0 0 10 10 --capacity 2", 4, "register.txt: it's cut short")
-    expect contents("register.txt") == ""
+    expect file_text("register.txt") == ""
   })
 }
 
@@ -625,7 +553,7 @@ test "a square that's beyond every position is read and removed like any other" 
     _ = grove("init 999999999.95 0 1000000000 0 --capacity 1")
     _ = grove("import", "1 1000000000 0 alive\n2 999999999.99 0 alive")
     beyond = "square-se-se.txt"
-    saved = contents(beyond)
+    saved = file_text(beyond)
     expect saved.starts_with("square 1000000000.01 0.00 0.02\n")
 
     write_file("plot/{beyond}", "")
@@ -755,31 +683,12 @@ test "a seedling that a refusal says is planted survives a power cut" with scena
   })
 }
 
-// Leaves the folder as a crash in the command would: the change is in pending.txt, and the files of
-// the squares in `behind` are still as they were.
-fn interrupt(command: Str, pending: Str, behind: [Text]) {
-  earlier = behind.map(name => read_file("plot/{name}.txt"))
-  _ = grove(command)
-  for at, name in behind {
-    path = "plot/{name}.txt"
-    if earlier[at] is some(text) { write_file(path, text) } else { remove_file(path) }
-  }
-
-  write_pending(pending)
-}
-
 // Tries every crash in a command that has to finish an interrupted change too.
 fn check_second_crashes(command: Str, before: Str, after: Str) {
   expect grove("list") == before
   check_all_or_nothing("plot {command}", reads: ["plot list", "plot totals --within 0 0 5 5"])
   expect grove("list") == after
   expect read_file("plot/pending.txt") is none
-}
-
-fn alive_at(places: [Text]) -> Text {
-  var lines = ""
-  for at, place in places { lines.add("{at + 1} {place} alive\n") }
-  lines
 }
 
 test "recovering from an interrupted split survives any crash" with scenarios {
@@ -872,7 +781,7 @@ test "setting an incomplete file aside survives any crash" with scenarios {
     expect run_command("plot recover").exit_code == 0
     power_loss()
     expect grove("list") == listing and grove("squares") == four_squares
-    expect contents("{name}.damaged") == "earlier" and contents("{name}.damaged-2") == torn
+    expect file_text("{name}.damaged") == "earlier" and file_text("{name}.damaged-2") == torn
     expect read_file("plot/{name}.damaged-3") is none
   })
 }
@@ -1030,16 +939,6 @@ test "reads work side by side on a folder that can't be written" with scenarios 
 
 const histories: List<Text> = ["plot history 1", "plot history 2"]
 
-fn survey_twice() {
-  _ = grove("survey 2025-06-12", "1 dead\n2 alive")
-  _ = grove("survey 2026-06-10", "1 alive\n2 dead")
-}
-
-fn expect_both_surveys() {
-  expect grove("history 1") == "2025-06-12 dead\n2026-06-10 alive\n"
-  expect grove("history 2") == "2025-06-12 alive\n2026-06-10 dead\n"
-}
-
 test "a survey of two squares survives any crash" with scenarios {
   set_time_limit(120s)
   with_register(three, () => {
@@ -1098,7 +997,7 @@ test "a change that was interrupted before there were findings is finished by a 
 test "a parent that has a finding which its children lack isn't removed" with scenarios {
   with_register(three[..2], () => {
     _ = grove("survey 2026-06-10", "1 alive")
-    parent = contents("square.txt")
+    parent = file_text("square.txt")
     _ = grove("survey 2026-06-10", "1 none")
     _ = grove(three[2])
     write_file("plot/square.txt", parent)
@@ -1408,7 +1307,7 @@ fn check_files(land: Land, trees: Map<Int, Tree>) {
     (southwest, northeast) =
       (Spot { x: west, y: south }, Spot { x: west + side - 1, y: south + side - 1 })
     expected = saved_lines(trees, southwest, northeast)
-    saved = contents(name)
+    saved = file_text(name)
     expect saved.lines()[1..saved.lines().size - 1].map(row => Text(row)) == expected
     expect count == expected.size
 

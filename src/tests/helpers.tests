@@ -1,0 +1,117 @@
+// What the tests in this folder share. They run the real main on a simulated machine, and keep
+// their register in the folder `plot`.
+import crc
+import server/scenarios { CommandResult, read_file, remove_file, run_command, write_file }
+import ../formats
+import ../geometry
+import ../layout
+import ../main
+import ../seedling { Status }
+
+pub fn on_new_machine(scene: fn()) { scenarios.run(main.main, autostart: false, scene) }
+
+// Runs a command that has to succeed, and returns what it prints.
+pub fn grove(command: Str, input: Str = "") -> Text {
+  outcome = run_command("plot {command}", input: input)
+  expect outcome.stderr == "" and outcome.exit_code == 0
+  outcome.stdout
+}
+
+pub fn expect_error(command: Str, exit_code: Int, message: Str, input: Str = "") {
+  expect run_command("plot {command}", input: input)
+    == CommandResult { exit_code, stderr: "grove: {message}\n" }
+}
+
+// One of each command that needs a register.
+pub table Sample | line: Str {
+  plant          | "plant 4 1 1"
+  mark           | "mark 1 dead"
+  move           | "move 1 9 1"
+  remove         | "remove 1"
+  import         | "import"
+  survey         | "survey 2026-06-10"
+  show           | "show 1"
+  history        | "history 1"
+  list           | "list"
+  totals         | "totals"
+  survival       | "survival 2026-06-01 2026-06-30"
+  unchecked      | "unchecked 2026-06-01 2026-06-30"
+  squares        | "squares"
+  recover        | "recover"
+}
+
+// The first square is 10.24 m wide, so its quarters meet at 5.12 5.12.
+pub fn with_register(commands: [Text], scene: fn()) {
+  on_new_machine(() => {
+    _ = grove("init 0 0 10 10 --capacity 2")
+    for command in commands { _ = grove(command) }
+    scene()
+  })
+}
+
+// Three seedlings are one too many for `with_register`, so they end up in `four_squares`.
+pub const three: List<Text> = ["plant 1 0 0", "plant 2 5.12 5.12", "plant 3 10 10"]
+
+pub const four_squares = """
+  square-sw.txt 0.00 0.00 5.12 1
+  square-se.txt 5.12 0.00 5.12 0
+  square-nw.txt 0.00 5.12 5.12 0
+  square-ne.txt 5.12 5.12 5.12 2
+
+  """
+
+pub const one_square = "square.txt 0.00 0.00 10.24 3\n"
+
+// The lines of living seedlings at these places, tagged 1, 2 and so on.
+pub fn alive_at(places: [Text]) -> Text {
+  var lines = ""
+  for at, place in places { lines.add("{at + 1} {place} alive\n") }
+  lines
+}
+
+// One full square, with a seedling near each corner of the land.
+pub fn with_four_corners(scene: fn()) {
+  on_new_machine(() => {
+    _ = grove("init 0 0 100 100 --capacity 4")
+    _ = grove("import", alive_at(["10 10", "90 10", "10 90", "90 90"]))
+    scene()
+  })
+}
+
+pub fn survey_twice() {
+  _ = grove("survey 2025-06-12", "1 dead\n2 alive")
+  _ = grove("survey 2026-06-10", "1 alive\n2 dead")
+}
+
+pub fn expect_both_surveys() {
+  expect grove("history 1") == "2025-06-12 dead\n2026-06-10 alive\n"
+  expect grove("history 2") == "2025-06-12 alive\n2026-06-10 dead\n"
+}
+
+pub fn file_text(name: Str) -> Text { read_file("plot/{name}") else panic("{name} is missing") }
+
+pub fn write_pending(line: Str) {
+  text = "pending\n{line}\n"
+  write_file("plot/pending.txt", "{text}end {crc.crc32(0, text).hex(8)}\n")
+}
+
+// Puts the parent of `three` back beside its four children.
+pub fn restore_parent(status_of_first: Status = :alive) {
+  lines = ["1 0 0 {status_of_first.name}", "2 5.12 5.12 alive", "3 10 10 alive"]
+  square = geometry.Square { west: 0, south: 0, side: 10.24 }
+  seedlings = lines.filter_map(line => formats.parse_seedling(line))
+  write_file("plot/square.txt", formats.sheet_text(layout.Sheet { square, seedlings }))
+}
+
+// Leaves the folder as a crash in the command would: the change is in pending.txt, and the files of
+// the squares in `behind` are still as they were.
+pub fn interrupt(command: Str, pending: Str, behind: [Text]) {
+  earlier = behind.map(name => read_file("plot/{name}.txt"))
+  _ = grove(command)
+  for at, name in behind {
+    path = "plot/{name}.txt"
+    if earlier[at] is some(text) { write_file(path, text) } else { remove_file(path) }
+  }
+
+  write_pending(pending)
+}
