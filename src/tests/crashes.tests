@@ -20,33 +20,20 @@ const shallow_files: List<Text> = [
   "plot/square-ne.txt",
 ]
 
-// Each of these tries a kill, a power cut and a failing disk at the command's file operations.
-fn check_crashes(setup: [Text], command: Str, input: Str = "") {
-  with_register(setup, () => {
-    check_all_or_nothing("plot {command}", input: input, reads: [
-      "plot list",
-      "plot totals --within 0 0 5 5",
-    ])
-  })
-}
-
-// Tries every crash in a command that has to finish an interrupted change too.
-fn check_second_crashes(command: Str, before: Str, after: Str) {
-  expect grove("list") == before
-  check_all_or_nothing("plot {command}", reads: ["plot list", "plot totals --within 0 0 5 5"])
-  expect grove("list") == after
-  expect read_file("plot/pending.txt") is none
-}
-
-// Once a removal is recorded, repeating it is refused, which tidies nothing. So the files are left
-// out here, and "after any crash in a removal" compares them once `recover` has run.
-fn check_removal_crashes(tag: Int, after: Str) {
+// Tries a kill, a power cut and a failing disk at each of the command's file operations. `after` is
+// what `list` prints in the end.
+fn check_crashes(command: Str, after: Str, input: Str = "") {
+  // Once a removal is recorded, repeating it is refused, which tidies nothing. So its files are
+  // left out here, and "after any crash in a removal" compares them once `recover` has run.
+  is_removal = command.starts_with("remove ")
   check_all_or_nothing(
-    "plot remove {tag}",
+    "plot {command}",
+    input: input,
     reads: ["plot list", "plot totals --within 0 0 5 5"],
-    ignored_files: shallow_files,
+    ignored_files: if is_removal { shallow_files } else { [] },
   )
   expect grove("list") == after
+  expect is_removal or read_file("plot/pending.txt") is none
 }
 
 test "starting a register survives any crash" with scenarios {
@@ -60,12 +47,16 @@ test "starting a register survives any crash" with scenarios {
 
 test "a split survives any crash" with scenarios {
   set_time_limit(120s)
-  check_crashes(three[..2], three[2])
+  after = alive_at(["0.00 0.00", "5.12 5.12", "10.00 10.00"])
+  with_register(three[..2], () => check_crashes(three[2], after))
 }
 
 test "a split by two levels survives any crash" with scenarios {
   set_time_limit(120s)
-  check_crashes(["plant 1 1 1"], "import", "1 1 1 dead\n2 3 1 alive\n3 3 3 alive\n")
+  after = "1 1.00 1.00 dead\n2 3.00 1.00 alive\n3 3.00 3.00 alive\n"
+  with_register(["plant 1 1 1"], () => {
+    check_crashes("import", after, input: "1 1 1 dead\n2 3 1 alive\n3 3 3 alive\n")
+  })
 }
 
 // The old child counts as soon as its three siblings are written, though it lacks a seedling.
@@ -74,30 +65,29 @@ test "a split beside an older child survives any crash" with scenarios {
   with_register(three[..2], () => {
     square = geometry.Square { west: 5.12, south: 5.12, side: 5.12 }
     write_file("plot/square-ne.txt", formats.sheet_text(layout.Sheet { square, seedlings: [] }))
-    check_second_crashes(
-      three[2],
-      alive_at(["0.00 0.00", "5.12 5.12"]),
-      alive_at(["0.00 0.00", "5.12 5.12", "10.00 10.00"]),
-    )
+    expect grove("list") == alive_at(["0.00 0.00", "5.12 5.12"])
+    check_crashes(three[2], alive_at(["0.00 0.00", "5.12 5.12", "10.00 10.00"]))
   })
 }
 
 test "a move to another square survives any crash" with scenarios {
   set_time_limit(120s)
-  check_crashes(three, "move 2 1 1")
+  after = alive_at(["0.00 0.00", "1.00 1.00", "10.00 10.00"])
+  with_register(three, () => check_crashes("move 2 1 1", after))
 }
 
 test "a rejoin survives any crash" with scenarios {
   set_time_limit(120s)
-  check_crashes(three + ["move 1 10 10"], "move 2 10 10")
+  after = alive_at(["10.00 10.00", "10.00 10.00", "10.00 10.00"])
+  with_register(three + ["move 1 10 10"], () => check_crashes("move 2 10 10", after))
 }
 
 test "a move that rejoins one square and splits another survives any crash" with scenarios {
   set_time_limit(120s)
-  check_crashes(
-    ["plant 1 1 1", "plant 2 1 1", "plant 3 3 3", "plant 4 6 6", "plant 5 9 9"],
-    "move 3 6 9",
-  )
+  after = alive_at(["1.00 1.00", "1.00 1.00", "6.00 9.00", "6.00 6.00", "9.00 9.00"])
+  with_register(["plant 1 1 1", "plant 2 1 1", "plant 3 3 3", "plant 4 6 6", "plant 5 9 9"], () => {
+    check_crashes("move 3 6 9", after)
+  })
 }
 
 const histories: List<Text> = ["plot history 1", "plot history 2"]
@@ -137,7 +127,7 @@ table Removal | setup: List<Text>                             | left: List<Text>
 test "a removal survives any crash" with scenarios {
   set_time_limit(120s)
   removal = each(Removal.all)
-  with_register(removal.setup, () => check_removal_crashes(3, alive_at(removal.left)))
+  with_register(removal.setup, () => check_crashes("remove 3", alive_at(removal.left)))
 }
 
 test "after any crash in a removal, repeating it lasts, and recover leaves the usual files"
@@ -274,7 +264,8 @@ test "recovering from an interrupted split survives any crash" with scenarios {
     behind = each<List<Text>>(["square", "square-sw", "square-ne"], ["square"])
     interrupt(three[2], "3 10 10 alive", behind)
     listing = alive_at(["0.00 0.00", "5.12 5.12", "10.00 10.00"])
-    check_second_crashes("recover", listing, listing)
+    expect grove("list") == listing
+    check_crashes("recover", listing)
     expect grove("squares") == four_squares and read_file("plot/square.txt") is none
   })
 }
@@ -284,7 +275,8 @@ test "recovering from an interrupted rejoin survives any crash" with scenarios {
   with_register(three + ["move 1 10 10"], () => {
     interrupt("move 2 10 10", "2 10 10 alive", ["square-sw", "square-ne"])
     listing = alive_at(["10.00 10.00", "10.00 10.00", "10.00 10.00"])
-    check_second_crashes("recover", listing, listing)
+    expect grove("list") == listing
+    check_crashes("recover", listing)
     expect grove("squares") == one_square and read_file("plot/square-ne.txt") is none
   })
 }
@@ -294,11 +286,8 @@ test "a change after an interrupted move survives any crash" with scenarios {
   set_time_limit(120s)
   with_register(three, () => {
     interrupt("move 2 1 1", "2 1 1 alive", [each("square-ne", "square-sw")])
-    check_second_crashes(
-      "move 3 9 1",
-      alive_at(["0.00 0.00", "1.00 1.00", "10.00 10.00"]),
-      alive_at(["0.00 0.00", "1.00 1.00", "9.00 1.00"]),
-    )
+    expect grove("list") == alive_at(["0.00 0.00", "1.00 1.00", "10.00 10.00"])
+    check_crashes("move 3 9 1", alive_at(["0.00 0.00", "1.00 1.00", "9.00 1.00"]))
   })
 }
 
@@ -307,7 +296,7 @@ test "a removal after an interrupted move survives any crash" with scenarios {
   set_time_limit(120s)
   with_register(three, () => {
     interrupt("move 3 1 1", "3 1 1 alive", [each("square-ne", "square-sw")])
-    check_removal_crashes(3, alive_at(Removal.plain.left))
+    check_crashes("remove 3", alive_at(Removal.plain.left))
   })
 }
 
@@ -316,11 +305,8 @@ test "a split after an interrupted rejoin survives any crash" with scenarios {
   set_time_limit(120s)
   with_register(three + ["move 1 10 10"], () => {
     interrupt("move 2 10 10", "2 10 10 alive", ["square-sw", "square-nw", "square-ne"])
-    check_second_crashes(
-      "move 3 1 1",
-      alive_at(["10.00 10.00", "10.00 10.00", "10.00 10.00"]),
-      alive_at(["10.00 10.00", "10.00 10.00", "1.00 1.00"]),
-    )
+    expect grove("list") == alive_at(["10.00 10.00", "10.00 10.00", "10.00 10.00"])
+    check_crashes("move 3 1 1", alive_at(["10.00 10.00", "10.00 10.00", "1.00 1.00"]))
   })
 }
 
@@ -329,11 +315,8 @@ test "a rejoin after an interrupted split survives any crash" with scenarios {
   set_time_limit(120s)
   with_register(["plant 1 1 1", "plant 2 1 1"], () => {
     interrupt("plant 3 9 9", "3 9 9 alive", ["square"])
-    check_second_crashes(
-      "move 3 1 1",
-      alive_at(["1.00 1.00", "1.00 1.00", "9.00 9.00"]),
-      alive_at(["1.00 1.00", "1.00 1.00", "1.00 1.00"]),
-    )
+    expect grove("list") == alive_at(["1.00 1.00", "1.00 1.00", "9.00 9.00"])
+    check_crashes("move 3 1 1", alive_at(["1.00 1.00", "1.00 1.00", "1.00 1.00"]))
   })
 }
 
@@ -351,7 +334,8 @@ fn after_an_interrupted_removal(scene: fn()) {
 
 fn check_crashes_after_removal(command: Str, after: [Text]) {
   after_an_interrupted_removal(() => {
-    check_second_crashes(command, alive_at(Removal.rejoining.left), alive_at(after))
+    expect grove("list") == alive_at(Removal.rejoining.left)
+    check_crashes(command, alive_at(after))
   })
 }
 
@@ -372,5 +356,5 @@ test "planting the tag again after an interrupted removal survives any crash" wi
 
 test "a removal after an interrupted removal survives any crash" with scenarios {
   set_time_limit(120s)
-  after_an_interrupted_removal(() => check_removal_crashes(2, alive_at(["1.00 1.00"])))
+  after_an_interrupted_removal(() => check_crashes("remove 2", alive_at(["1.00 1.00"])))
 }
