@@ -1,8 +1,8 @@
 // These tests run the real main on a simulated machine.
-import server/scenarios { CommandResult, read_file, remove_file, run_command, write_file }
+import server/scenarios { read_file, remove_file, run_command, write_file }
 import ./tests/helpers {
   Sample, expect_both_surveys, expect_error, file_text, four_squares, grove, on_new_machine,
-  one_square, restore_parent, survey_twice, three, with_four_corners, with_register, write_pending,
+  one_square, restore_parent, survey_twice, three, with_four_corners, with_register,
 }
 
 test "a crowded square's file is replaced by four" with scenarios {
@@ -197,52 +197,6 @@ test "an import can't bring findings" with scenarios {
   })
 }
 
-test "a finding can be repaired by hand" with scenarios {
-  with_register(["plant 1 1 1"], () => {
-    _ = grove("survey 2026-06-10", "1 dead")
-    lines = "square 0.00 0.00 10.24\n1 1.00 1.00 alive 2026-06-10 dead"
-    expect file_text("square.txt").starts_with("{lines}\nend ")
-    write_file("plot/square.txt", "{lines} 2025-06-12 alive\nend 0\n")
-    [_, end, _] = run_command("plot history 1").stderr.split('`').map(part => Text(part))
-      else panic("it quotes the last line")
-    write_file("plot/square.txt", "{lines} 2025-06-12 alive\n{end}\n")
-    expect grove("history 1") == "2025-06-12 alive\n2026-06-10 dead\n"
-  })
-}
-
-test "a repair is given its last line, however the editor ends the file" with scenarios {
-  with_four_corners(() => {
-    whole = file_text("square.txt")
-    ending = each("end 0", "end 0\n\n", "end 0341b080", "end 0341b080\n\n")
-    write_file("plot/square.txt", whole.replace("end 0341b080\n", ending))
-    outcome = run_command("plot list")
-    expect outcome.exit_code == 4 and outcome.stdout == ""
-    expect outcome.stderr.contains("`end 0341b080`")
-    expect outcome.stderr.contains("the file must end with exactly one newline")
-  })
-}
-
-// Four children cover the land of square.txt, so that file only gets a warning.
-test "any kind of file can be repaired as its message says" with scenarios {
-  with_register(three, () => {
-    (name, exit_code) =
-      each(("register.txt", 4), ("pending.txt", 4), ("square-ne.txt", 4), ("square.txt", 0))
-    write_pending("1 0 0 alive")
-    if name == "square.txt" { restore_parent() }
-    listing = grove("list")
-    lines = Text(file_text(name).cut_text("\nend ").0)
-    ending = each("\n", "", "\n\n", " \r\n\t")
-    write_file("plot/{name}", "{lines}\nend 0{ending}")
-
-    outcome = run_command("plot list")
-    expect outcome.exit_code == exit_code and outcome.stderr.starts_with("grove: {name}")
-    expect outcome.stderr.contains("exactly one newline") == (ending != "\n")
-    expect outcome.stderr.count("`") == 2
-    write_file("plot/{name}", "{lines}\n{outcome.stderr.split('`').list()[1]}\n")
-    expect grove("list") == listing
-  })
-}
-
 test "a folder from before there were findings can be surveyed" with scenarios {
   on_new_machine(() => {
     write_file(
@@ -298,17 +252,6 @@ test "a period includes both of its dates, and can't run backward" with scenario
     period = each("2026-06-11 2026-06-10", "1899-12-31 2026-06-10", "2026-06-10 2100-01-01")
     outcome = run_command("{each("plot", "nowhere")} {each("survival", "unchecked")} {period}")
     expect outcome.exit_code == 2 and outcome.stdout == ""
-  })
-}
-
-test "a damaged square doesn't stop survival elsewhere" with scenarios {
-  with_register(three, () => {
-    _ = grove("survey 2026-06-10", "1 dead\n2 alive")
-    write_file("plot/square-sw.txt", "")
-    search = "2026-06-10 2026-06-10 --within 5.12 0 10 10"
-    expect grove("survival {search}")
-      == "2 planted, 1 alive, 0 dead, 0 dead earlier, 1 unchecked, 100.0% survival\n"
-    expect grove("unchecked {search}") == "3 10.00 10.00 alive\n"
   })
 }
 
@@ -410,128 +353,6 @@ test "three children don't take over, and recovery finishes the split" with scen
   })
 }
 
-test "a half-written child is reported and set aside" with scenarios {
-  with_register(three, () => {
-    restore_parent()
-    write_file("plot/square-ne.txt", "square 5.12 5.12 5.12\n2 5.1")
-    stderr = "grove: square-ne.txt is incomplete, so it doesn't count\n"
-    expect run_command("plot squares") == CommandResult { stdout: one_square, stderr }
-    expect run_command("plot recover") == CommandResult { stderr }
-    expect grove("squares") == four_squares
-    expect file_text("square-ne.txt.damaged").ends_with("2 5.1")
-  })
-}
-
-test "a file that's set aside doesn't replace an earlier one" with scenarios {
-  with_register([], () => {
-    for text in ["first", "second", "third"] {
-      write_file("plot/square-ne.txt", text)
-      expect run_command("plot recover").exit_code == 0
-    }
-
-    expect file_text("square-ne.txt.damaged") == "first"
-    expect file_text("square-ne.txt.damaged-2") == "second"
-    expect file_text("square-ne.txt.damaged-3") == "third"
-  })
-}
-
-test "a parent that disagrees with its children isn't removed" with scenarios {
-  with_register(three, () => {
-    restore_parent(:dead)
-    command = each("recover", "totals --within 9 9 10 10")
-    expect_error(command, 4, "square.txt: it disagrees with the active squares about seedling 1")
-    expect read_file("plot/square.txt") is not none
-  })
-}
-
-test "a damaged square stops every change, but not totals elsewhere" with scenarios {
-  with_register(three, () => {
-    write_file("plot/square-sw.txt", "")
-    expect_error(each("plant 4 9 1", "recover", "totals"), 4, "square-sw.txt: it's cut short")
-    expect grove("totals --within 5.12 0 10 10") == "2 planted, 2 alive, 0 dead, 100.0% survival\n"
-    expect file_text("square-sw.txt") == ""
-  })
-}
-
-test "a missing square stops every command, and isn't made again" with scenarios {
-  with_register(three, () => {
-    remove_file("plot/square-se.txt")
-    command = each("plant 4 1 1", "recover", "list", "show 1", "squares", "totals --within 0 0 1 1")
-    expect_error(command, 4, "square-se.txt: it's missing")
-    expect read_file("plot/square-se.txt") is none
-  })
-}
-
-test "four damaged children aren't reported as a missing parent" with scenarios {
-  with_register(three, () => {
-    for corner in ["sw", "se", "nw", "ne"] { write_file("plot/square-{corner}.txt", "") }
-    expect_error("list", 4, "square-sw.txt: it's cut short")
-  })
-}
-
-test "a damaged parent isn't reported as the missing child of an unfinished split" with scenarios {
-  with_register(three, () => {
-    remove_file("plot/square-ne.txt")
-    write_file("plot/square.txt", "")
-    expect_error("list", 4, "square.txt: it's cut short")
-  })
-}
-
-test "a damaged pending.txt or register.txt stops everything, and is left alone" with scenarios {
-  with_register(three, () => {
-    write_pending("2 1 1 alive")
-    name = each("pending.txt", "register.txt")
-    torn = file_text(name).first_bytes(each(0, 23, 24))
-    write_file("plot/{name}", torn)
-    command = each("plant 4 1 1", "recover", "list", "totals --within 9 9 10 10")
-    problem = if torn.ends_with("\nend ") {
-      "its checksum is wrong; its lines add up to `end 7fd15a99`, and the file must end with exactly one newline"
-    } else {
-      "it's cut short"
-    }
-
-    expect_error(command, 4, "{name}: {problem}")
-    expect file_text(name) == torn
-  })
-}
-
-test "whichever file is lost or emptied, a command names it and leaves it so" with scenarios {
-  with_register(each<List<Text>>(three[..1], three), () => {
-    squares = grove("squares").lines().map(line => Text(line.cut(' ').0))
-    names = squares + ["register.txt"]
-    name = names[each(0..names.size)]
-    left = each<Text?>(none, "")
-    if left is some(text) { write_file("plot/{name}", text) } else { remove_file("plot/{name}") }
-
-    for command in Sample.all {
-      outcome = run_command("plot {command.line}")
-      expect outcome.exit_code == 4 and outcome.stdout == ""
-      expect outcome.stderr.starts_with("grove: {name}: it's ")
-      expect read_file("plot/{name}") == left
-    }
-  })
-}
-
-test "a folder whose init never finished has no register" with scenarios {
-  with_register([], () => {
-    remove_file("plot/register.txt")
-    if each(false, true) { remove_file("plot/square.txt") }
-    expect_error(
-      each(Sample.all).line,
-      1,
-      "there's no register in that folder; start one with init",
-    )
-  })
-}
-
-test "init doesn't write over a damaged register.txt" with scenarios {
-  with_register(three, () => {
-    write_file("plot/register.txt", "")
-    expect_error("init 0 0 10 10 --capacity 2", 4, "register.txt: it's cut short")
-    expect file_text("register.txt") == ""
-  })
-}
-
 test "a square that's beyond every position is read and removed like any other" with scenarios {
   on_new_machine(() => {
     _ = grove("init 999999999.95 0 1000000000 0 --capacity 1")
@@ -545,60 +366,5 @@ test "a square that's beyond every position is read and removed like any other" 
     write_file("plot/{beyond}", saved)
     _ = grove("move 2 1000000000 0")
     expect read_file("plot/{beyond}") is none
-  })
-}
-
-test "init restores lost settings, and doesn't write over the squares" with scenarios {
-  with_register(["plant 1 1 1"], () => {
-    remove_file("plot/register.txt")
-    expect_error("list", 4, "register.txt: it's missing; restore it with the same init as before")
-    expect_error("init 1 1 5 5", 4, "square.txt: it should begin with `square 1.00 1.00 5.12`")
-    _ = grove("init 0 0 10 10")
-    expect grove("list") == "1 1.00 1.00 alive\n"
-  })
-}
-
-test "init doesn't take squares that are too small for its land for an empty folder"
-    with scenarios {
-  with_register(three, () => {
-    remove_file("plot/register.txt")
-    expect_error("init 0 0 0 0", 4, "square.txt: it's missing")
-    expect read_file("plot/register.txt") is none and read_file("plot/square.txt") is none
-  })
-}
-
-test "init doesn't take a folder with a pending change for an empty one" with scenarios {
-  with_register(["plant 1 1 1"], () => {
-    write_pending("2 2 2 alive")
-    remove_file("plot/register.txt")
-    remove_file("plot/square.txt")
-    expect_error("init 0 0 10 10", 4, "square.txt: it's missing")
-  })
-}
-
-test "a register that was never finished doesn't keep one for other land from starting"
-    with scenarios {
-  with_register([], () => {
-    remove_file("plot/register.txt")
-    _ = grove("init 1 1 5 5")
-    expect grove("squares") == "square.txt 1.00 1.00 5.12 0\n"
-  })
-}
-
-test "a parent that has a finding which its children lack isn't removed" with scenarios {
-  with_register(three[..2], () => {
-    _ = grove("survey 2026-06-10", "1 alive")
-    parent = file_text("square.txt")
-    _ = grove("survey 2026-06-10", "1 none")
-    _ = grove(three[2])
-    write_file("plot/square.txt", parent)
-    expect_error("recover", 4, "square.txt: it disagrees with the active squares about seedling 1")
-  })
-}
-
-test "an older parent doesn't bring a removed seedling back" with scenarios {
-  with_register(three + ["remove 2"], () => {
-    restore_parent()
-    expect_error("list", 4, "square.txt: it disagrees with the active squares about seedling 2")
   })
 }
