@@ -2,7 +2,7 @@
 import server/scenarios { CommandResult, read_file, remove_file, run_command, write_file }
 import ./helpers {
   Sample, expect_error, file_text, four_squares, grove, one_square, restore_parent, three,
-  with_four_corners, with_register, write_pending,
+  with_corner_files, with_four_corners, with_register, write_pending,
 }
 
 test "whichever file is lost or emptied, a command names it and leaves it so" with scenarios {
@@ -51,6 +51,12 @@ test "a missing square stops every command, and isn't made again" with scenarios
   })
 }
 
+test "a missing square stops a search that's far from it" with scenarios {
+  with_corner_files(["square-sw", "square-nw", "square-ne"], () => {
+    expect_error("totals --within 0 0 50 50", 4, "square-se.txt: it's missing")
+  })
+}
+
 test "four damaged children aren't reported as a missing parent" with scenarios {
   with_register(three, () => {
     for corner in ["sw", "se", "nw", "ne"] { write_file("plot/square-{corner}.txt", "") }
@@ -93,6 +99,18 @@ test "a half-written child is reported and set aside" with scenarios {
     expect run_command("plot recover") == CommandResult { stderr }
     expect grove("squares") == four_squares
     expect file_text("square-ne.txt.damaged").ends_with("2 5.1")
+  })
+}
+
+test "a parent answers for a child with a wrong checksum, and a warning gives the right one"
+    with scenarios {
+  with_corner_files(["square", "square-sw", "square-se", "square-nw", "square-ne"], () => {
+    write_file("plot/square-se.txt", file_text("square-se.txt").replace("end 7aa05a6d", "end 0"))
+    advice = "its checksum is wrong; its lines add up to `end 7aa05a6d`"
+    expect run_command("plot show 2") == CommandResult {
+      stdout: "2 90.00 10.00 dead\n",
+      stderr: "grove: square-se.txt is incomplete, so it doesn't count; {advice}\n",
+    }
   })
 }
 

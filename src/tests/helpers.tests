@@ -78,6 +78,45 @@ pub fn with_four_corners(scene: fn()) {
   })
 }
 
+// A register with no squares yet, for a test that spells out their files. The first square is
+// 163.84 m wide.
+pub fn with_settings_file(scene: fn()) {
+  on_new_machine(() => {
+    write_file(
+      "plot/register.txt",
+      "grove register 1\nland 0.00 0.00 100.00 100.00\ncapacity 4\nend 0aa90fee\n",
+    )
+    scene()
+  })
+}
+
+// Such a register's parent and children, with a seedling near each corner. Number 2 was found dead.
+fn corner_file(name: Str) -> Str {
+  match name {
+    "square" => """
+      square 0.00 0.00 163.84
+      1 10.00 10.00 alive
+      2 90.00 10.00 alive 2026-06-10 dead
+      3 10.00 90.00 alive
+      4 90.00 90.00 alive
+      end 99f5bf16
+
+      """
+    "square-sw" => "square 0.00 0.00 81.92\n1 10.00 10.00 alive\nend 5940a7c9\n"
+    "square-se" => "square 81.92 0.00 81.92\n2 90.00 10.00 alive 2026-06-10 dead\nend 7aa05a6d\n"
+    "square-nw" => "square 0.00 81.92 81.92\n3 10.00 90.00 alive\nend 9d4f5305\n"
+    "square-ne" => "square 81.92 81.92 81.92\n4 90.00 90.00 alive\nend cde78b63\n"
+    else => panic("there are only those five")
+  }
+}
+
+pub fn with_corner_files(names: [Text], scene: fn()) {
+  with_settings_file(() => {
+    for name in names { write_file("plot/{name}.txt", corner_file(name)) }
+    scene()
+  })
+}
+
 pub fn survey_twice() {
   _ = grove("survey 2025-06-12", "1 dead\n2 alive")
   _ = grove("survey 2026-06-10", "1 alive\n2 dead")

@@ -1,8 +1,8 @@
 // Splitting and rejoining, and which files count when a parent lies beside its children.
 import server/scenarios { read_file, remove_file, write_file }
 import ./helpers {
-  expect_error, file_text, four_squares, grove, on_new_machine, one_square, restore_parent, three,
-  with_register,
+  alive_at, expect_error, file_text, four_squares, grove, on_new_machine, one_square,
+  restore_parent, three, with_corner_files, with_register, with_settings_file,
 }
 
 test "a crowded square's file is replaced by four" with scenarios {
@@ -17,6 +17,20 @@ test "a crowded square's file is replaced by four" with scenarios {
   })
 }
 
+test "seedlings at one position stay in one file, though they're over the capacity" with scenarios {
+  with_settings_file(() => {
+    write_file("plot/square.txt", "square 0.00 0.00 163.84\nend 3e6bc09e\n")
+    expect grove("import", alive_at(List.filled<Text>(6, "20 20")) + "7 100 100 dead\n") == ""
+    expect grove("squares") == """
+      square-sw.txt 0.00 0.00 81.92 6
+      square-se.txt 81.92 0.00 81.92 0
+      square-nw.txt 0.00 81.92 81.92 0
+      square-ne.txt 81.92 81.92 81.92 1
+
+      """
+  })
+}
+
 test "squares rejoin when their seedlings turn out to share one position" with scenarios {
   with_register(three, () => {
     expect grove("squares") == four_squares
@@ -28,11 +42,7 @@ test "squares rejoin when their seedlings turn out to share one position" with s
 }
 
 test "removals keep the other lines as they were, and sparse squares rejoin" with scenarios {
-  on_new_machine(() => {
-    write_file(
-      "plot/register.txt",
-      "grove register 1\nland 0.00 0.00 100.00 100.00\ncapacity 4\nend 0aa90fee\n",
-    )
+  with_settings_file(() => {
     write_file("plot/square-ne.txt", "square 81.92 81.92 81.92\n3 90.00 95.00 dead\nend 8df25d8e\n")
     write_file("plot/square-nw.txt", "square 0.00 81.92 81.92\nend 78c8dfe0\n")
     write_file("plot/square-se.txt", "square 81.92 0.00 81.92\n2 81.92 20.50 alive\nend 22dee375\n")
@@ -85,5 +95,23 @@ test "three children don't take over, and recovery finishes the split" with scen
     expect grove("totals --within 0 0 6 6") == "2 planted, 2 alive, 0 dead, 100.0% survival\n"
     _ = grove("recover")
     expect grove("squares") == four_squares
+  })
+}
+
+test "a parent counts a pending seedling, and a move onto a boundary finishes its split"
+    with scenarios {
+  with_corner_files(["square", "square-sw", "square-se", "square-nw"], () => {
+    write_file("plot/pending.txt", "pending\n5 81.92 81.92 alive\nend 8fe16efb\n")
+    expect grove("squares") == "square.txt 0.00 0.00 163.84 5\n"
+    expect grove("move 4 81.92 81.91") == ""
+    expect grove("squares") == """
+      square-sw.txt 0.00 0.00 81.92 1
+      square-se.txt 81.92 0.00 81.92 2
+      square-nw.txt 0.00 81.92 81.92 1
+      square-ne.txt 81.92 81.92 81.92 1
+
+      """
+    expect grove("totals --within 100 81.92 81.92 10")
+      == "3 planted, 2 alive, 1 dead, 66.6% survival\n"
   })
 }

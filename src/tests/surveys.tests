@@ -1,8 +1,8 @@
 // Surveys, their findings, and the survival that's worked out from them.
 import server/scenarios { run_command, write_file }
 import ./helpers {
-  expect_both_surveys, expect_error, file_text, grove, on_new_machine, survey_twice, three,
-  with_four_corners, with_register,
+  expect_both_surveys, expect_error, file_text, grove, survey_twice, three, with_four_corners,
+  with_register, with_settings_file,
 }
 
 test "a survey replaces or withdraws the findings of its own date" with scenarios {
@@ -74,11 +74,7 @@ test "a period includes both of its dates, and can't run backward" with scenario
 }
 
 test "files with no findings take surveys in any order, and survival follows them" with scenarios {
-  on_new_machine(() => {
-    write_file(
-      "plot/register.txt",
-      "grove register 1\nland 0.00 0.00 100.00 100.00\ncapacity 4\nend 0aa90fee\n",
-    )
+  with_settings_file(() => {
     write_file(
       "plot/square-ne.txt",
       "square 81.92 81.92 81.92\n3 90.00 95.00 alive\nend 5df481b2\n",
