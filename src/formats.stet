@@ -7,8 +7,8 @@
 //
 // A seedling's findings follow on its line, as in `17 12.50 700.00 alive 2026-06-10 dead`. In
 // pending.txt, a line such as `17 removed` takes a seedling out.
-import crc
 import time
+import ./checksum { sealed }
 import ./contents { Pending }
 import ./geometry { Coordinate, Corner, Meters, Position, Rectangle, Square }
 import ./history { Date, Finding, History }
@@ -21,7 +21,6 @@ pub const pending_name = "pending.txt"
 
 const settings_heading = "grove register 1"
 const pending_heading = "pending"
-const cut_short = "it's cut short"
 
 // Something in the register's folder that can't be trusted.
 pub data Damage { file: Text, problem: Text }
@@ -102,66 +101,10 @@ fn parse_position(x: Str, y: Str) -> Position? {
   Position { x: try Coordinate.of(try Meters.read(x)), y: try Coordinate.of(try Meters.read(y)) }
 }
 
-fn end_line(contents: [u8]) -> Text { "end {crc.crc32(0, contents).hex(8)}" }
-
-fn sealed(heading: Str, lines: Str) -> Text {
-  contents = "{heading}\n{lines}"
-  "{contents}{end_line(contents)}\n"
-}
-
-// Returns what's before the last line that isn't blank, that line, and what's after it.
-fn around_last_line(bytes: [u8]) -> ([u8], [u8], [u8]) {
-  var stop = bytes.size
-  while bytes[..stop].find_last('\n') is some(newline) {
-    line = bytes[newline + 1..stop]
-    if line.utf8()?.is_blank() != true { return (bytes[..newline + 1], line, bytes[stop..]) }
-    stop = newline
-  }
-
-  ([], bytes[..stop], bytes[stop..])
-}
-
-// Returns all that comes before the checksum's line.
-fn checked_contents(file: Str, bytes: [u8]) -> [u8] {
-  (contents, end, ending) = around_last_line(bytes)
-  if not end.starts_with("end ") { fail Damage { file, problem: cut_short } }
-
-  expected = end_line(contents)
-  has_one_newline = ending == "\n".bytes
-  if not contents.is_empty() and end == expected.bytes and has_one_newline { return contents }
-
-  var problem = ""
-  if contents.is_empty() {
-    problem.add("it has no heading; ")
-  } else if end != expected.bytes {
-    problem.add("its checksum is wrong; ")
-  }
-
-  problem.add("its lines add up to `{expected}`")
-  if not has_one_newline {
-    problem.add(", and the file must end with exactly one newline")
-  }
-
-  fail Damage { file, problem }
-}
-
-// Says how an incomplete file should end, unless it's cut short.
-pub fn repair_advice(bytes: [u8]) -> Text? {
-  _ = checked_contents("", bytes) catch damage {
-    if damage.problem != cut_short { return damage.problem }
-  }
-
-  none
-}
-
-pub fn is_complete(bytes: [u8]) -> Bool {
-  _ = checked_contents("", bytes) catch _ { return false }
-  true
-}
-
 // Returns the lines between the heading and the checksum.
 fn unsealed(file: Str, heading: Str, bytes: [u8]) -> List<Str> {
-  text = checked_contents(file, bytes).utf8() else fail Damage { file, problem: "it isn't text" }
+  if checksum.flaw_in(bytes) is some(flaw) { fail Damage { file, problem: flaw.message() } }
+  text = checksum.body_of(bytes).utf8() else fail Damage { file, problem: "it isn't text" }
   lines = text.strip_prefix("{heading}\n")
     else fail Damage { file, problem: "it should begin with `{heading}`" }
   lines.lines()
@@ -212,7 +155,7 @@ pub fn parse_sheet(file: Str, square: Square, bytes: [u8]) -> List<Seedling> {
 
 // Whether a square's file has just its heading and its checksum.
 pub fn is_empty_sheet(bytes: [u8]) -> Bool {
-  is_complete(bytes) and bytes.count(byte => byte == '\n') == 2
+  checksum.is_complete(bytes) and bytes.count(byte => byte == '\n') == 2
 }
 
 pub fn pending_text(pending: Pending) -> Text {

@@ -10,36 +10,11 @@ test "a square's file has its place, its seedlings and a CRC-32" {
 
 test "a file that's cut short or changed anywhere is incomplete" {
   at = each(0..sample.size)
-  expect not is_complete(sample.bytes[..at])
+  expect not checksum.is_complete(sample.bytes[..at])
   var changed = copy sample.bytes
   changed[at] = changed[at] ^ each(1, 0x20, 0x80)
-  expect not is_complete(changed)
+  expect not checksum.is_complete(changed)
   expect parse_sheet("f", northwest, changed) fails Damage { .. }
-}
-
-table Blank | text: Str {
-  empty     | ""
-  spaces    | " \t"
-  windows   | "\r"
-  no_break  | "\u{a0}"
-}
-
-test "whatever is above an end line or blank below it, a message says how to complete the file" (
-  above: List<u8>,
-  checksum: Text?,
-  below: List<Blank>,
-) {
-  contents = concat([above, "\n"])
-  right = "end {crc.crc32(0, contents).hex(8)}"
-  end = if checksum is some(typed) { "end {typed.replace("\n", "")}" } else { right }
-  ending = below.first_items(each(0, 1, below.size)).map(blank => "\n{blank.text}").join("")
-  bytes = concat([contents, end, ending])
-  expect is_complete(bytes) == (end == right and ending == "\n")
-  _ = checked_contents("f", bytes) catch damage {
-    expect damage.problem.contains("`{right}`")
-    expect damage.problem.contains("checksum is wrong") == (end != right)
-    expect damage.problem.contains("must end with exactly one newline") == (ending != "\n")
-  }
 }
 
 test "a file is cut short if its last line that isn't blank is no end line" {
@@ -53,7 +28,7 @@ test "a file is cut short if its last line that isn't blank is no end line" {
 test "an end line with nothing above it is never complete" {
   ending = each("", "\n", "\n\n")
   text = "end {each("0", "00000000")}{ending}"
-  expect not is_complete(text)
+  expect not checksum.is_complete(text)
   _ = parse_pending(text) catch damage {
     expect damage.problem.starts_with("it has no heading; its lines add up to `end 00000000`")
     expect damage.problem.contains("newline") == (ending != "\n")
@@ -160,7 +135,7 @@ test "any square's file reads back" (land: Rectangle, seedlings: List<Seedling>)
   square = Square.around(each(land, geometry.everywhere))
   inside = seedlings.filter(seedling => square.holds(seedling.position))
   text = sheet_text(Sheet { square, seedlings: inside })
-  expect is_complete(text)
+  expect checksum.is_complete(text)
   expect parse_sheet("f", square, text) == inside.sorted_by(seedling => seedling.tag)
 }
 

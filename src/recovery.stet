@@ -1,6 +1,7 @@
 // Works out the register from whatever files are in its folder. It changes none of them.
 part proofs/recovery
 
+import ./checksum
 import ./contents { Contents, Pending }
 import ./formats { Damage, Settings }
 import ./geometry { Rectangle, Square }
@@ -101,7 +102,7 @@ pub fn Files.parse(self, root: Square) -> Contents {
 // What the square's file holds, if it was read and is complete.
 pub spec fn Files.sheet(self, square: Square, root: Square) -> List<Seedling>? {
   bytes = @contents.get(square) else return none
-  if not formats.is_complete(bytes) { return none }
+  if not checksum.is_complete(bytes) { return none }
   if formats.parse_sheet(formats.name_of(square, root), square, bytes) returns seedlings {
     seedlings
   } else {
@@ -124,7 +125,7 @@ fn parse_sheets(root: Square, files: Files) -> Map<Square, List<Seedling>> {
       sheets.get(each) == if _rest.has(each) { none } else { files.sheet(each, root) }
     }
 
-    if not formats.is_complete(bytes) { continue }
+    if not checksum.is_complete(bytes) { continue }
     sheets[square] = formats.parse_sheet(formats.name_of(square, root), square, bytes)
   }
 
@@ -136,8 +137,8 @@ fn gap(root: Square, complete: Set<Square>, files: Files) -> Damage {
   square = takeover.needed_square(root, complete, files.listed)
   file = formats.name_of(square, root)
   bytes = files.contents.get(square) else return Damage { file, problem: "it's missing" }
-  _ = formats.parse_sheet(file, square, bytes) catch damage { return damage }
-  panic("a complete file leaves no gap")
+  flaw = checksum.flaw_in(bytes) else panic("a complete file leaves no gap")
+  Damage { file, problem: flaw.message() }
 }
 
 fn rebuild(land: Rectangle, contents: Contents, active: [Square]) -> Register {

@@ -3,6 +3,7 @@
 import file_changes
 import io
 import system { Disk }
+import ./checksum
 import ./formats { Damage, Settings }
 import ./geometry { Rectangle, Square }
 import ./layout { Sheet }
@@ -216,7 +217,10 @@ fn load(folder: io.Folder, settings: Settings, area: Rectangle) -> Recovered {
   found = recovery.recover(settings, files)
   for square in found.incomplete {
     var warning = "grove: {formats.name_of(square, root)} is incomplete, so it doesn't count"
-    if formats.repair_advice(files.contents[square]) is some(advice) { warning.add("; {advice}") }
+    if checksum.flaw_in(files.contents[square]) is some(:wrong_ending(advice)) {
+      warning.add("; {advice}")
+    }
+
     io.print_error(warning)
   }
 
