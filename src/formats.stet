@@ -10,11 +10,10 @@
 import time
 import ./checksum { sealed }
 import ./contents { Pending }
-import ./geometry { Coordinate, Corner, Meters, Position, Rectangle, Square }
+import ./geometry { Corner, Position, Rectangle, Square }
 import ./history { Date, Finding, History }
 import ./layout { Capacity, Sheet }
-import ./register { Observation }
-import ./seedling { Seedling, Status, Tag }
+import ./seedling { Seedling, Status, Tag, parse_tag }
 
 pub const settings_name = "register.txt"
 pub const pending_name = "pending.txt"
@@ -59,48 +58,6 @@ pub fn square_named(name: Str, root: Square) -> Square? {
   square
 }
 
-// A seedling as it's printed.
-pub fn seedling_line(seedling: Seedling) -> Text {
-  "{seedling.tag} {seedling.position.x} {seedling.position.y} {seedling.status().name}"
-}
-
-// Reads a line of an import, which can't have findings.
-pub fn parse_seedling(line: Str) -> Seedling? {
-  seedling = try parse_saved_line(line)
-  if seedling.history.latest() is none { seedling } else { none }
-}
-
-// A repair by hand may leave the findings in any order.
-fn parse_saved_line(line: Str) -> Seedling? {
-  var words = line.words()
-  tag = try Tag.of(try (try words.next()).to_int())
-  position = try parse_position(try words.next(), try words.next())
-  marked = try Status.from_name(try words.next())
-  var findings = List<Finding>()
-  while words.next() is some(day) {
-    date = try Date.of(try time.Date.parse(day))
-    findings.push(Finding { date, status: try Status.from_name(try words.next()) })
-  }
-
-  Seedling { tag, position, marked, history: try History.from_findings(findings) }
-}
-
-fn parse_removal(line: Str) -> Tag? {
-  [tag, "removed"] = line.words().list() else return none
-  Tag.of(try tag.to_int())
-}
-
-pub fn parse_observation(line: Str, number: Int) -> Observation? {
-  [tag, word] = line.words().list() else return none
-  status = Status.from_name(word)
-  if status is none and word != "none" { return none }
-  Observation { line: number, tag: try Tag.of(try tag.to_int()), status }
-}
-
-fn parse_position(x: Str, y: Str) -> Position? {
-  Position { x: try Coordinate.of(try Meters.read(x)), y: try Coordinate.of(try Meters.read(y)) }
-}
-
 // Returns the lines between the heading and the checksum.
 fn unsealed(file: Str, heading: Str, bytes: [u8]) -> List<Str> {
   if checksum.flaw_in(bytes) is some(flaw) { fail Damage { file, problem: flaw.message() } }
@@ -111,7 +68,7 @@ fn unsealed(file: Str, heading: Str, bytes: [u8]) -> List<Str> {
 }
 
 // A file keeps the status that was marked, since it counts again if the findings are withdrawn.
-fn seedling_lines(seedlings: [Seedling]) -> Text {
+fn saved_lines(seedlings: [Seedling]) -> Text {
   var lines = ""
   for each in seedlings.sorted_by(each => each.tag) {
     lines.add("{each.tag} {each.position.x} {each.position.y} {each.marked.name}")
@@ -122,11 +79,26 @@ fn seedling_lines(seedlings: [Seedling]) -> Text {
   lines
 }
 
+// A repair by hand may leave the findings in any order.
+fn parse_saved_line(line: Str) -> Seedling? {
+  var words = line.words()
+  tag = try parse_tag(try words.next())
+  position = try Position.parse(try words.next(), try words.next())
+  marked = try Status.from_name(try words.next())
+  var findings = List<Finding>()
+  while words.next() is some(day) {
+    date = try Date.of(try time.Date.parse(day))
+    findings.push(Finding { date, status: try Status.from_name(try words.next()) })
+  }
+
+  Seedling { tag, position, marked, history: try History.from_findings(findings) }
+}
+
 fn seedling_on(file: Str, at: Size, line: Str) -> Seedling {
   parse_saved_line(line) else fail Damage { file, problem: "line {at + 2} isn't a seedling" }
 }
 
-fn parse_seedlings(file: Str, heading: Str, bytes: [u8]) -> List<Seedling> {
+fn parse_saved_lines(file: Str, heading: Str, bytes: [u8]) -> List<Seedling> {
   lines = unsealed(file, heading, bytes)
   var seedlings = List<Seedling>()
   seedlings.reserve(lines.size)
@@ -137,7 +109,7 @@ fn parse_seedlings(file: Str, heading: Str, bytes: [u8]) -> List<Seedling> {
 fn square_heading(square: Square) -> Text { "square {square.west} {square.south} {square.side}" }
 
 pub fn sheet_text(sheet: Sheet) -> Text {
-  sealed(square_heading(sheet.square), seedling_lines(sheet.seedlings))
+  sealed(square_heading(sheet.square), saved_lines(sheet.seedlings))
 }
 
 pub fn parse_sheet(file: Str, square: Square, bytes: [u8]) -> List<Seedling> {
@@ -145,7 +117,7 @@ pub fn parse_sheet(file: Str, square: Square, bytes: [u8]) -> List<Seedling> {
     every each in result { square.holds(each.position) }
   }
 
-  seedlings = parse_seedlings(file, square_heading(square), bytes)
+  seedlings = parse_saved_lines(file, square_heading(square), bytes)
   if seedlings.first_where(each => not square.holds(each.position)) is some(stray) {
     fail Damage { file, problem: "seedling {stray.tag} is outside this square" }
   }
@@ -159,9 +131,14 @@ pub fn is_empty_sheet(bytes: [u8]) -> Bool {
 }
 
 pub fn pending_text(pending: Pending) -> Text {
-  var lines = seedling_lines(pending.seedlings)
+  var lines = saved_lines(pending.seedlings)
   for tag in pending.removed.keys().sorted() { lines.add("{tag} removed\n") }
   sealed(pending_heading, lines)
+}
+
+fn parse_removal(line: Str) -> Tag? {
+  [tag, "removed"] = line.words().list() else return none
+  parse_tag(tag)
 }
 
 pub fn parse_pending(bytes: [u8]) -> Pending {
@@ -191,7 +168,7 @@ fn settings_in(lines: [Str]) -> Settings? {
   ["land", west, south, east, north] = land_line.words().list() else return none
   ["capacity", capacity] = capacity_line.words().list() else return none
   Settings {
-    land: Rectangle.between(try parse_position(west, south), try parse_position(east, north)),
+    land: Rectangle.between(try Position.parse(west, south), try Position.parse(east, north)),
     capacity: try Capacity.of(try capacity.to_int()),
   }
 }

@@ -1,3 +1,5 @@
+import ./user_lines
+
 const root = Square { west: 0, south: 0, side: 1310.72 }
 const northwest = Square { west: 0, south: 655.36, side: 655.36 }
 const planted = Seedling { tag: 17, position: Position { x: 12.5, y: 700 }, marked: :alive }
@@ -59,9 +61,9 @@ test "findings follow the marked status in a file, and the latest is the one tha
   line = "17 12.50 700.00 alive 1900-01-01 alive 2024-02-29 alive 2099-12-31 dead\n"
   text = sealed(square_heading(northwest), line)
   seedlings = parse_sheet("f", northwest, text)
-  expect seedlings.map(each => seedling_line(each)) == ["17 12.50 700.00 dead"]
+  expect seedlings.map(each => user_lines.listing(each)) == ["17 12.50 700.00 dead"]
   expect sheet_text(Sheet { square: northwest, seedlings }) == text
-  expect parse_seedling(line) is none
+  expect user_lines.parse_import(line) is none
 }
 
 test "findings that were repaired by hand may be in any order" {

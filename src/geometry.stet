@@ -12,6 +12,10 @@ pub data Position { x: Coordinate, y: Coordinate }
 
 pub fn Position.text(self) -> Text { "{@x} {@y}" }
 
+pub fn Position.parse(x: Str, y: Str) -> Position? {
+  Position { x: try Coordinate.of(try Meters.read(x)), y: try Coordinate.of(try Meters.read(y)) }
+}
+
 // A rectangle includes all four of its edges.
 pub data Rectangle { west: Coordinate, south: Coordinate, east: Coordinate, north: Coordinate }
   where west <= east, south <= north

@@ -13,6 +13,7 @@ import ./register { Refusal, Register }
 import ./seedling { Seedling, Status, Tag, Totals }
 import ./store
 import ./survival { Period, Survival }
+import ./user_lines
 
 // Nothing writes, renames or removes a register's files in any other way.
 claim never uses files except [
@@ -153,12 +154,12 @@ fn read_input<T: Owned>(example: Str, parse: fn(Str, Int) -> T?) -> List<T> {
 }
 
 fn import_seedlings(folder: Path) {
-  seedlings = read_input("17 12.50 40.00 alive", (line, _) => formats.parse_seedling(line))
-  store.change(folder, (edit register) => register.import_lines(seedlings))
+  lines = read_input("17 12.50 40.00 alive", (line, _) => user_lines.parse_import(line))
+  store.change(folder, (edit register) => register.import_lines(lines))
 }
 
 fn record_survey(folder: Path, date: Date) {
-  observations = read_input("17 alive", formats.parse_observation)
+  observations = read_input("17 alive", user_lines.parse_survey)
   store.change(folder, (edit register) => register.survey(date, observations))
 }
 
@@ -168,7 +169,7 @@ fn print_history(seedling: Seedling) {
 
 fn print_seedlings(take seedlings: List<Seedling>) {
   seedlings.sort_by_int(each => each.tag)
-  for seedling in seedlings { Console.print(formats.seedling_line(seedling)) }
+  for seedling in seedlings { Console.print(user_lines.listing(seedling)) }
 }
 
 fn print_squares(found: Recovered) {

@@ -23,6 +23,9 @@ pub fn Refusal.message(self) -> Text {
   }
 }
 
+// A line of an import, with the status that it claims for the seedling.
+pub data ImportLine { tag: Tag, position: Position, status: Status }
+
 // A line of a survey. With no status, it withdraws a finding.
 pub data Observation { line: Int, tag: Tag, status: Status? }
 
@@ -130,7 +133,7 @@ pub fn Register.mark(edit self, tag: Tag, status: Status) {
   @put(Seedling { ..seedling, marked: status })
 }
 
-pub fn Register.import_lines(edit self, lines: [Seedling]) {
+pub fn Register.import_lines(edit self, lines: [ImportLine]) {
   // Nothing changes about a seedling that has findings.
   claim every tag, was in old @by_tag {
     was.history.findings().is_empty() or @by_tag.get(tag) == was
@@ -145,22 +148,22 @@ pub fn Register.import_lines(edit self, lines: [Seedling]) {
   claim if succeeds {
     every line in lines {
       if (old @by_tag).get(line.tag) is some(was) {
-        was.history.findings().is_empty() or was.status() == line.marked
+        was.history.findings().is_empty() or was.status() == line.status
       }
     }
   }
 
   for line in lines {
-    @plant(line)
-    if @find(line.tag).status() != line.marked { @mark(line.tag, line.marked) }
+    @plant(Seedling { tag: line.tag, position: line.position, marked: line.status })
+    if @find(line.tag).status() != line.status { @mark(line.tag, line.status) }
   }
 }
 
 // Whether the line has the tag, the position and the status that `list` gives for some seedling.
-spec fn Register.lists(self, line: Seedling) -> Bool {
+spec fn Register.lists(self, line: ImportLine) -> Bool {
   @by_tag.get(line.tag) is some(known)
     and known.position == line.position
-    and known.status() == line.marked
+    and known.status() == line.status
 }
 
 // Only a survey may remove a finding, so a seedling that has any has to stay.

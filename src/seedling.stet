@@ -5,6 +5,8 @@ import ./history { History }
 // The number on a seedling's tag, which identifies it.
 pub type Tag = Int where it >= 0
 
+pub fn parse_tag(word: Str) -> Tag? { Tag.of(try word.to_int()) }
+
 pub type Status = alive | dead
 
 pub data Seedling {

@@ -2,9 +2,6 @@
 // their register in the folder `plot`.
 import crc
 import server/scenarios { CommandResult, read_file, remove_file, run_command, write_file }
-import ../formats
-import ../geometry
-import ../layout
 import ../main
 import ../seedling { Status }
 
@@ -129,17 +126,16 @@ pub fn expect_both_surveys() {
 
 pub fn file_text(name: Str) -> Text { read_file("plot/{name}") else panic("{name} is missing") }
 
-pub fn write_pending(line: Str) {
-  text = "pending\n{line}\n"
-  write_file("plot/pending.txt", "{text}end {crc.crc32(0, text).hex(8)}\n")
+fn write_complete(name: Str, body: Str) {
+  write_file("plot/{name}", "{body}end {crc.crc32(0, body).hex(8)}\n")
 }
+
+pub fn write_pending(line: Str) { write_complete("pending.txt", "pending\n{line}\n") }
 
 // Puts the parent of `three` back beside its four children.
 pub fn restore_parent(status_of_first: Status = :alive) {
-  lines = ["1 0 0 {status_of_first.name}", "2 5.12 5.12 alive", "3 10 10 alive"]
-  square = geometry.Square { west: 0, south: 0, side: 10.24 }
-  seedlings = lines.filter_map(line => formats.parse_seedling(line))
-  write_file("plot/square.txt", formats.sheet_text(layout.Sheet { square, seedlings }))
+  lines = "1 0.00 0.00 {status_of_first.name}\n2 5.12 5.12 alive\n3 10.00 10.00 alive\n"
+  write_complete("square.txt", "square 0.00 0.00 10.24\n{lines}")
 }
 
 // Leaves the folder as a crash in the command would: the change is in pending.txt, and the files of
