@@ -84,7 +84,7 @@ pub spec fn Contents.agrees(self, square: Square, register: Register) -> Bool {
 
 // The files cover the land, and don't contradict each other.
 pub spec fn Contents.is_consistent(self, land: Rectangle) -> Bool {
-  takeover.is_complete(Square.around(land), @complete)
+  takeover.is_covered(Square.around(land), @complete)
     and @pending.is_consistent()
     and @could_be_a_register(land)
     and every square in @complete {

@@ -98,14 +98,6 @@ fn seedling_on(file: Str, at: Size, line: Str) -> Seedling {
   parse_saved_line(line) else fail Damage { file, problem: "line {at + 2} isn't a seedling" }
 }
 
-fn parse_saved_lines(file: Str, heading: Str, bytes: [u8]) -> List<Seedling> {
-  lines = unsealed(file, heading, bytes)
-  var seedlings = List<Seedling>()
-  seedlings.reserve(lines.size)
-  for at, line in lines { seedlings.push(seedling_on(file, at, line)) }
-  seedlings
-}
-
 fn square_heading(square: Square) -> Text { "square {square.west} {square.south} {square.side}" }
 
 pub fn sheet_text(sheet: Sheet) -> Text {
@@ -117,7 +109,10 @@ pub fn parse_sheet(file: Str, square: Square, bytes: [u8]) -> List<Seedling> {
     every each in result { square.holds(each.position) }
   }
 
-  seedlings = parse_saved_lines(file, square_heading(square), bytes)
+  lines = unsealed(file, square_heading(square), bytes)
+  var seedlings = List<Seedling>()
+  seedlings.reserve(lines.size)
+  for at, line in lines { seedlings.push(seedling_on(file, at, line)) }
   if seedlings.first_where(each => not square.holds(each.position)) is some(stray) {
     fail Damage { file, problem: "seedling {stray.tag} is outside this square" }
   }

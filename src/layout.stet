@@ -58,7 +58,7 @@ pub fn arrange(
 
   // Once they all have files, recovery finds no gap, whatever other files there are.
   claim every files: Set<Square> {
-    if every sheet in result { files.has(sheet.square) } { takeover.is_complete(square, files) }
+    if every sheet in result { files.has(sheet.square) } { takeover.is_covered(square, files) }
   }
 
   // No total changes.
@@ -107,7 +107,7 @@ pub fn arrange(
 
     invariant every files: Set<Square> {
       if every sheet in sheets { files.has(sheet.square) } {
-        every done in Corner.all[..at] { takeover.is_complete(square.quarter(done), files) }
+        every done in Corner.all[..at] { takeover.is_covered(square.quarter(done), files) }
       }
     }
 

@@ -13,9 +13,9 @@ import ./takeover
 // What it takes to bring the folder up to date.
 pub data Plan {
   pending: Pending,
-  set_aside: List<Square>,
-  write: List<Sheet>,
-  remove: List<Square>,
+  squares_to_set_aside: List<Square>,
+  sheets_to_write: List<Sheet>,
+  squares_to_remove: List<Square>,
 }
 
 pub fn Plan.new(capacity: Capacity, found: Recovered, changed: Register) -> Plan {
@@ -51,7 +51,7 @@ pub fn Plan.new(capacity: Capacity, found: Recovered, changed: Register) -> Plan
   claim if result.pending.is_empty() { found.contents.pending.is_empty() }
 
   // No file is written only to be removed.
-  claim every sheet in result.write { not result.remove.has(sheet.square) }
+  claim every sheet in result.sheets_to_write { not result.squares_to_remove.has(sheet.square) }
 
   // The files that it leaves are the sheets that `arrange` chose, and no others.
   claim result.leaves(
@@ -60,17 +60,23 @@ pub fn Plan.new(capacity: Capacity, found: Recovered, changed: Register) -> Plan
   )
 
   // Every incomplete file is set aside, and no other.
-  claim result.set_aside == found.incomplete
+  claim result.squares_to_set_aside == found.incomplete
 
   seedlings = changed.by_tag.values()
-  pending = Pending { seedlings: to_record(seedlings, found), removed: to_remove(found, changed) }
+  pending = Pending {
+    seedlings: seedlings_to_record(seedlings, found),
+    removed: tags_to_remove(found, changed),
+  }
+
   sheets = layout.arrange(Square.around(changed.land), seedlings, capacity, found.active)
   kept = Set.of(sheets.map(sheet => sheet.square))
   plan = Plan {
     pending,
-    set_aside: found.incomplete,
-    write: sheets.filter(sheet => found.contents.sheets.get(sheet.square) != sheet.seedlings),
-    remove: found.contents.sheets.keys().filter(square => not kept.has(square)),
+    squares_to_set_aside: found.incomplete,
+    sheets_to_write: sheets.filter(
+      sheet => found.contents.sheets.get(sheet.square) != sheet.seedlings
+    ),
+    squares_to_remove: found.contents.sheets.keys().filter(square => not kept.has(square)),
   }
 
   prove plan.is_right(sheets, found, changed) by {
@@ -105,7 +111,7 @@ pub fn Plan.new(capacity: Capacity, found: Recovered, changed: Register) -> Plan
 }
 
 // Returns the seedlings that some square's file may be wrong about.
-fn to_record(seedlings: [Seedling], found: Recovered) -> List<Seedling> {
+fn seedlings_to_record(seedlings: [Seedling], found: Recovered) -> List<Seedling> {
   proved require found.contents.was_all_read()
   proved require every each in seedlings { found.root.holds(each.position) }
   claim every each: Seedling {
@@ -145,7 +151,7 @@ spec fn is_pending(seedling: Seedling, found: Recovered, changed: Register) -> B
 }
 
 // Returns the tags that are no longer in use, but that some square's file may still list.
-fn to_remove(found: Recovered, changed: Register) -> Set<Tag> {
+fn tags_to_remove(found: Recovered, changed: Register) -> Set<Tag> {
   claim every tag: Tag { result.has(tag) == is_removed(tag, found, changed) }
 
   var removed = found.contents.pending.removed.filter(tag => not changed.by_tag.has(tag))
@@ -172,12 +178,12 @@ spec fn is_removed(tag: Tag, found: Recovered, changed: Register) -> Bool {
 // Each of the sheets is written unless it's there already, and every other file is removed.
 spec fn Plan.leaves(self, sheets: [Sheet], was: Contents) -> Bool {
   every sheet in sheets {
-    not @remove.has(sheet.square)
-      and (@write.has(sheet) or was.sheets.get(sheet.square) == sheet.seedlings)
+    not @squares_to_remove.has(sheet.square)
+      and (@sheets_to_write.has(sheet) or was.sheets.get(sheet.square) == sheet.seedlings)
   }
-    and every sheet in @write { sheets.has(sheet) }
+    and every sheet in @sheets_to_write { sheets.has(sheet) }
     and every square, _ in was.sheets {
-      @remove.has(square) or any sheet in sheets { sheet.square == square }
+      @squares_to_remove.has(square) or any sheet in sheets { sheet.square == square }
     }
 }
 
@@ -190,20 +196,20 @@ pub spec fn Plan.is_underway(self, was: Contents, now: Contents) -> Bool {
 spec fn Plan.may_leave_squares(self, was: Contents, now: Contents) -> Bool {
   now.was_all_read() and every square: Square {
     now.sheets.get(square) == was.sheets.get(square)
-      or any sheet in @write { sheet.square == square and now.has_saved(sheet) }
-      or (not now.sheets.has(square) and @remove.has(square) and @is_written(now))
+      or any sheet in @sheets_to_write { sheet.square == square and now.has_saved(sheet) }
+      or (not now.sheets.has(square) and @squares_to_remove.has(square) and @is_written(now))
   }
 }
 
 spec fn Plan.is_written(self, now: Contents) -> Bool {
-  every sheet in @write { now.has_saved(sheet) }
+  every sheet in @sheets_to_write { now.has_saved(sheet) }
 }
 
 pub spec fn Plan.is_done(self, was: Contents, now: Contents) -> Bool {
   now.pending.is_empty()
     and @may_leave_squares(was, now)
     and @is_written(now)
-    and every square in @remove { not now.sheets.has(square) }
+    and every square in @squares_to_remove { not now.sheets.has(square) }
 }
 
 // Once pending.txt is saved, recovery returns the changed register wherever the plan stopped. The

@@ -9,9 +9,9 @@ import ./register { Register }
 import ./seedling { Seedling, Tag }
 import ./takeover
 
-// What's in the folder. A square that's listed but wasn't read is taken to be complete, and its
-// seedlings are left out.
-pub data Files { listed: List<Square>, contents: Map<Square, List<u8>>, pending: List<u8>? }
+// What's in the folder, before it's parsed. A square that's listed but wasn't read is taken to be
+// complete, and its seedlings are left out.
+pub data Files { listed: List<Square>, bytes: Map<Square, List<u8>>, pending: List<u8>? }
 
 pub type Recovered {
   pub readonly register: Register,
@@ -24,7 +24,7 @@ pub type Recovered {
   claim @contents.gives(@register)
 
   // A missing or damaged file is never taken for empty land.
-  claim @root == Square.around(@register.land) and takeover.is_complete(@root, @contents.complete)
+  claim @root == Square.around(@register.land) and takeover.is_covered(@root, @contents.complete)
 
   claim @contents.are_in_their_squares()
   claim every square, _ in @contents.sheets { square.comes_from(@root) }
@@ -45,7 +45,7 @@ pub fn recover(settings: Settings, files: Files) -> Recovered {
 
   // Every file that was read either counts as complete or is reported as incomplete.
   claim if succeeds {
-    every square, _ in files.contents {
+    every square, _ in files.bytes {
       result.contents.sheets.has(square) or result.incomplete.has(square)
     }
   }
@@ -64,7 +64,7 @@ pub fn recover(settings: Settings, files: Files) -> Recovered {
     root,
     active,
     contents,
-    incomplete: files.contents.keys().filter(square => not contents.sheets.has(square)),
+    incomplete: files.bytes.keys().filter(square => not contents.sheets.has(square)),
   }
 }
 
@@ -79,7 +79,7 @@ pub fn Files.parse(self, root: Square) -> Contents {
     every square: Square {
       result.sheets.get(square) == @sheet(square, root)
         and result.complete.has(square)
-          == (@listed.has(square) and (result.sheets.has(square) or not @contents.has(square)))
+          == (@listed.has(square) and (result.sheets.has(square) or not @bytes.has(square)))
     }
   }
 
@@ -93,7 +93,7 @@ pub fn Files.parse(self, root: Square) -> Contents {
 
   sheets = parse_sheets(root, self)
   Contents {
-    complete: Set.of(@listed.filter(square => sheets.has(square) or not @contents.has(square))),
+    complete: Set.of(@listed.filter(square => sheets.has(square) or not @bytes.has(square))),
     sheets,
     pending: if @pending is some(bytes) { formats.parse_pending(bytes) } else { Pending {} },
   }
@@ -101,7 +101,7 @@ pub fn Files.parse(self, root: Square) -> Contents {
 
 // What the square's file holds, if it was read and is complete.
 pub spec fn Files.sheet(self, square: Square, root: Square) -> List<Seedling>? {
-  bytes = @contents.get(square) else return none
+  bytes = @bytes.get(square) else return none
   if not checksum.is_complete(bytes) { return none }
   if formats.parse_sheet(formats.name_of(square, root), square, bytes) returns seedlings {
     seedlings
@@ -120,7 +120,7 @@ fn parse_sheets(root: Square, files: Files) -> Map<Square, List<Seedling>> {
   }
 
   var sheets = Map<Square, List<Seedling>>()
-  for square, bytes in files.contents {
+  for square, bytes in files.bytes {
     invariant every each: Square {
       sheets.get(each) == if _rest.has(each) { none } else { files.sheet(each, root) }
     }
@@ -136,7 +136,7 @@ fn parse_sheets(root: Square, files: Files) -> Map<Square, List<Seedling>> {
 fn gap(root: Square, complete: Set<Square>, files: Files) -> Damage {
   square = takeover.needed_square(root, complete, files.listed)
   file = formats.name_of(square, root)
-  bytes = files.contents.get(square) else return Damage { file, problem: "it's missing" }
+  bytes = files.bytes.get(square) else return Damage { file, problem: "it's missing" }
   flaw = checksum.flaw_in(bytes) else panic("a complete file leaves no gap")
   Damage { file, problem: flaw.message() }
 }

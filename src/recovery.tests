@@ -15,7 +15,7 @@ fn at(tag: Tag, x: Coordinate, y: Coordinate) -> Seedling {
 fn files_of(sheets: [Sheet]) -> Files {
   Files {
     listed: sheets.map(sheet => sheet.square),
-    contents: Map.of(sheets, sheet => (sheet.square, formats.sheet_text(sheet).into_bytes())),
+    bytes: Map.of(sheets, sheet => (sheet.square, formats.sheet_text(sheet).into_bytes())),
     pending: none,
   }
 }
@@ -34,7 +34,7 @@ const both = [at(1, 1, 1), at(2, 9, 9)]
 test "a half-written child doesn't take over, and a half-written parent doesn't hold on" {
   var files = files_of(parent(both) + children(both))
   torn = files.listed[each(0..5)]
-  files.contents[torn].truncate(each(0, 30))
+  files.bytes[torn].truncate(each(0, 30))
   recovered = recover(settings, files)
   expect recovered.active == if torn == root { files.listed[1..] } else { files.listed[..1] }
   expect recovered.incomplete == [torn]
@@ -74,7 +74,7 @@ test "a missing or damaged square isn't taken for empty land" {
   }
 
   var files = files_of(children(both))
-  files.contents[root.quarter(:ne)].truncate(30)
+  files.bytes[root.quarter(:ne)].truncate(30)
   expect recover(settings, files) fails Damage { file: "square-ne.txt", problem: "it's cut short" }
 }
 
@@ -108,7 +108,7 @@ fn files_in(states: Map<Square, FileState>) -> Files {
   present = states.keys().filter(square => states[square] != :absent)
   var files = files_of(present.map(square => Sheet { square, seedlings: [] }))
   for square in present {
-    if states[square] == :damaged { files.contents[square].truncate(9) }
+    if states[square] == :damaged { files.bytes[square].truncate(9) }
   }
 
   files

@@ -43,9 +43,8 @@ fn is_tidy(root: Square, listed: [Square]) -> Bool {
 // `seen` is what's read of a folder that holds `all`, if only the wanted squares are.
 spec fn is_reading_of(seen: Files, all: Files, wanted: [Square]) -> Bool {
   seen.listed == all.listed and seen.pending == all.pending and every square: Square {
-    all.contents.has(square) == all.listed.has(square)
-      and seen.contents.get(square)
-        == if wanted.has(square) { all.contents.get(square) } else { none }
+    all.bytes.has(square) == all.listed.has(square)
+      and seen.bytes.get(square) == if wanted.has(square) { all.bytes.get(square) } else { none }
   }
 }
 

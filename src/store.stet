@@ -184,7 +184,7 @@ fn load(folder: io.Folder, settings: Settings, area: Rectangle) -> Recovered {
   // It reads all of the squares that a search of the area has to.
   claim before recovery.recover(_, files) {
     every square: Square {
-      files.contents.has(square)
+      files.bytes.has(square)
         == search.squares_to_read(settings.root(), files.listed, area).has(square)
     }
   }
@@ -205,19 +205,19 @@ fn load(folder: io.Folder, settings: Settings, area: Rectangle) -> Recovered {
   root = settings.root()
   listed = list_squares(folder, root)
   wanted = search.squares_to_read(root, listed, area)
-  var contents = Map<Square, List<u8>>()
+  var bytes = Map<Square, List<u8>>()
   for at, square in wanted {
-    invariant every each: Square { contents.has(each) == wanted[..at].has(each) }
+    invariant every each: Square { bytes.has(each) == wanted[..at].has(each) }
 
-    contents[square] = folder.read(formats.name_of(square, root))
+    bytes[square] = folder.read(formats.name_of(square, root))
   }
 
   pending = read_if_present(folder, formats.pending_name)
-  files = Files { listed, contents, pending }
+  files = Files { listed, bytes, pending }
   found = recovery.recover(settings, files)
   for square in found.incomplete {
     var warning = "grove: {formats.name_of(square, root)} is incomplete, so it doesn't count"
-    if checksum.flaw_in(files.contents[square]) is some(:wrong_ending(advice)) {
+    if checksum.flaw_in(files.bytes[square]) is some(:wrong_ending(advice)) {
       warning.add("; {advice}")
     }
 
@@ -251,7 +251,7 @@ fn commit(folder: io.Folder, root: Square, plan: Plan) {
 
   // An incomplete file is out of the way before a square can be written over it.
   claim before write_sheets(_, _, _) {
-    every square in plan.set_aside { set_aside(square: square) returned _ }
+    every square in plan.squares_to_set_aside { set_aside(square: square) returned _ }
   }
 
   // Setting it aside replaces no other file.
@@ -259,19 +259,22 @@ fn commit(folder: io.Folder, root: Square, plan: Plan) {
 
   // No file is removed until all of the new squares are on the disk.
   claim before io.Folder.remove(_, _, _) {
-    write_sheets(sheets: plan.write) returned _ and file_changes.save_many returned _
+    write_sheets(sheets: plan.sheets_to_write) returned _ and file_changes.save_many returned _
   }
 
   // It writes and removes only what was planned, and nothing once the record has gone.
-  claim before write_sheets(_, _, sheets) { sheets == plan.write and not remove_pending called }
+  claim before write_sheets(_, _, sheets) {
+    sheets == plan.sheets_to_write and not remove_pending called
+  }
+
   claim before remove_squares(_, _, squares) {
-    squares == plan.remove and not remove_pending called
+    squares == plan.squares_to_remove and not remove_pending called
   }
 
   claim never uses io.Folder.remove except [remove_squares, remove_pending]
 
   // The record of the change is the last to go.
-  claim before remove_pending(_) { remove_squares(squares: plan.remove) returned _ }
+  claim before remove_pending(_) { remove_squares(squares: plan.squares_to_remove) returned _ }
   claim if succeeds { remove_pending returned _ }
 
   // A run that was killed may have left names that a power cut would still undo.
@@ -280,9 +283,9 @@ fn commit(folder: io.Folder, root: Square, plan: Plan) {
     folder.save(formats.pending_name, formats.pending_text(plan.pending))
   }
 
-  for square in plan.set_aside { set_aside(folder, root, square) }
-  write_sheets(folder, root, plan.write)
-  remove_squares(folder, root, plan.remove)
+  for square in plan.squares_to_set_aside { set_aside(folder, root, square) }
+  write_sheets(folder, root, plan.sheets_to_write)
+  remove_squares(folder, root, plan.squares_to_remove)
   remove_pending(folder)
 }
 

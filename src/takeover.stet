@@ -1,21 +1,21 @@
 // Decides which squares are active when parent and child files lie side by side.
 import ./geometry { Corner, Position, Square }
 
-// A square is complete if its own file is, or if it has split and all four of its children are.
-pub spec fn is_complete(square: Square, files: Set<Square>) -> Bool {
+// A square is covered if its own file is complete, or if all four of its children are covered.
+pub spec fn is_covered(square: Square, files: Set<Square>) -> Bool {
   decreases (square.side.units, 1)
 
-  files.has(square) or has_complete_children(square, files)
+  files.has(square) or has_covered_children(square, files)
 }
 
-spec fn has_complete_children(square: Square, files: Set<Square>) -> Bool {
+spec fn has_covered_children(square: Square, files: Set<Square>) -> Bool {
   decreases (square.side.units, 0)
 
   square.can_split()
-    and is_complete(square.quarter(:sw), files)
-    and is_complete(square.quarter(:se), files)
-    and is_complete(square.quarter(:nw), files)
-    and is_complete(square.quarter(:ne), files)
+    and is_covered(square.quarter(:sw), files)
+    and is_covered(square.quarter(:se), files)
+    and is_covered(square.quarter(:nw), files)
+    and is_covered(square.quarter(:ne), files)
 }
 
 // Returns the active squares within `square`, given those whose files are complete. Returns none if
@@ -23,24 +23,24 @@ spec fn has_complete_children(square: Square, files: Set<Square>) -> Bool {
 pub fn active_squares(square: Square, files: Set<Square>) -> List<Square>? {
   decreases square.side.units
 
-  claim (result is not none) == is_complete(square, files)
+  claim (result is not none) == is_covered(square, files)
 
-  // Children take over when all four are complete, and only then.
+  // Children take over when all four are covered, and only then.
   claim if result is some(active) {
-    if has_complete_children(square, files) { not active.has(square) } else { active == [square] }
+    if has_covered_children(square, files) { not active.has(square) } else { active == [square] }
   }
 
-  // The same holds at every depth. No square stays active if its four children are complete, and
+  // The same holds at every depth. No square stays active if its four children are covered, and
   // nothing inside a square is active unless they are.
   claim if result is some(active) {
-    every each in active { not has_complete_children(each, files) }
+    every each in active { not has_covered_children(each, files) }
   }
 
   claim if result is some(active) {
     every parent: Square {
       every each in active {
         if parent.comes_from(square) and parent.encloses(each) and each != parent {
-          has_complete_children(parent, files)
+          has_covered_children(parent, files)
         }
       }
     }
@@ -68,32 +68,32 @@ pub fn active_squares(square: Square, files: Set<Square>) -> List<Square>? {
   if files.has(square) { [square] } else { none }
 }
 
-// Returns a square whose file is needed to complete `square`. `listed` also has the squares whose
+// Returns a square whose file is needed to cover `square`. `listed` also has the squares whose
 // files are damaged. Those may hold the seedlings, so they're named before one that has no file.
 pub fn needed_square(square: Square, files: Set<Square>, listed: [Square]) -> Square {
   if not listed.any(file => file != square and square.encloses(file)) { return square }
   corner = Corner.all.first_where(each => active_squares(square.quarter(each), files) is none)
-    else panic("an incomplete square has an incomplete child")
+    else panic("an uncovered square has an uncovered child")
   inner = needed_square(square.quarter(corner), files, listed)
   if listed.has(square) and not listed.has(inner) { square } else { inner }
 }
 
-pub proof fn more_files_complete_it(square: Square, files: Set<Square>, more: Set<Square>) {
-  require is_complete(square, files), every file in files { more.has(file) }
+pub proof fn more_files_cover_it(square: Square, files: Set<Square>, more: Set<Square>) {
+  require is_covered(square, files), every file in files { more.has(file) }
   decreases square.side.units
 
-  claim is_complete(square, more)
+  claim is_covered(square, more)
 
   if not files.has(square) {
-    more_files_complete_it(square.quarter(:sw), files, more)
-    more_files_complete_it(square.quarter(:se), files, more)
-    more_files_complete_it(square.quarter(:nw), files, more)
-    more_files_complete_it(square.quarter(:ne), files, more)
+    more_files_cover_it(square.quarter(:sw), files, more)
+    more_files_cover_it(square.quarter(:se), files, more)
+    more_files_cover_it(square.quarter(:nw), files, more)
+    more_files_cover_it(square.quarter(:ne), files, more)
   }
 }
 
 pub proof fn some_file_holds(square: Square, files: Set<Square>, position: Position) {
-  require is_complete(square, files), square.holds(position)
+  require is_covered(square, files), square.holds(position)
   decreases square.side.units
 
   claim any file in files { file.holds(position) }

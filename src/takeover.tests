@@ -8,7 +8,7 @@ test "a parent counts until the last of its four children is complete" {
   expect active_squares(root, Set.of(written + [root])) == expected
 }
 
-test "a child is complete if its own four children are" {
+test "a child is covered if its own four children are" {
   leaves = children(root.quarter(:sw)) + children(root)[1..]
   expect active_squares(root, Set.of(leaves + [root])) == leaves
   expect active_squares(root, Set.of(leaves[1..] + [root])) == [root]

@@ -3,7 +3,7 @@ part of plan
 
 // If every file agrees with a register, then any of them that cover the land give that register.
 proof fn agreeing_files_give(contents: Contents, register: Register) {
-  require takeover.is_complete(Square.around(register.land), contents.complete)
+  require takeover.is_covered(Square.around(register.land), contents.complete)
   require contents.was_all_read(), contents.pending.is_consistent()
   require every each in contents.pending.seedlings { register.has(each) }
   require every tag in contents.pending.removed { not register.by_tag.has(tag) }
@@ -48,7 +48,7 @@ spec fn Plan.is_right(self, sheets: [Sheet], found: Recovered, changed: Register
     }
     and every files: Set<Square> {
       if every sheet in sheets { files.has(sheet.square) } {
-        takeover.is_complete(found.root, files)
+        takeover.is_covered(found.root, files)
       }
     }
 }
@@ -100,10 +100,10 @@ proof fn the_land_stays_covered(
 ) {
   require plan.is_right(sheets, found, changed), plan.may_leave_squares(found.contents, now)
 
-  claim takeover.is_complete(found.root, now.complete)
+  claim takeover.is_covered(found.root, now.complete)
 
   if not plan.is_written(now) {
-    takeover.more_files_complete_it(found.root, found.contents.complete, now.complete)
+    takeover.more_files_cover_it(found.root, found.contents.complete, now.complete)
   }
 }
 

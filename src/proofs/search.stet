@@ -67,7 +67,7 @@ proof fn a_part_is_consistent(
 
   claim partial.is_consistent(land)
 
-  takeover.more_files_complete_it(Square.around(land), whole.complete, partial.complete)
+  takeover.more_files_cover_it(Square.around(land), whole.complete, partial.complete)
   prove every each: Seedling {
     if partial.records(each) { whole.records(each) }
   }
