@@ -1,5 +1,7 @@
-// The register's folder. Runs take turns by locking it, and `commit` is the only way to change a
-// register that exists.
+// The register's folder. Each command waits for its turn (store/turns.stet), and `commit` is the
+// only way to change a register that exists.
+part store/turns
+
 import file_changes
 import io
 import system { Disk }
@@ -112,52 +114,6 @@ pub fn change<E>(path: Path, make_change: fn(edit Register) fails E) {
   commit(folder, found.root, Plan(settings.capacity, found, changed)) catch e {
     fail Problem.interrupted(e)
   }
-}
-
-// Locks the folder, once the changes that came earlier are done. The lock alone would let reads
-// that keep overlapping shut a change out.
-//
-// So there's a queue, in which a command's place is the time when it came. A change holds its place
-// until `folder` is closed, by locking that byte of the folder. Such a lock is independent of the
-// folder's own, needs no file, and ends if the command is killed.
-fn wait_for_turn(folder: io.Folder, shared: Bool) -> io.Lock {
-  claim before io.Folder.lock(_, _, _) { last has_change_before returned false }
-
-  started = Clock.monotonic()
-  place = Clock.monotonic_micros()  // On Linux, every process counts this from boot.
-  if not shared and Disk.lock(folder.handle, place, 1, :shared) is :failed(reason) {
-    fail folder.error("", reason)
-  }
-
-  var has_said_so = false
-  loop {
-    if not has_change_before(folder, place) and lock_if_free(folder, shared) is some(lock) {
-      return lock
-    }
-
-    waited = Clock.monotonic() - started
-    if waited >= 10s and not has_said_so {
-      io.print_error("grove: another command is using the register; still waiting")
-      has_said_so = true
-    }
-
-    // A long wait looks less often, to spare the battery.
-    if Timer.sleep((waited / 1000).clamp(1ms, 50ms)) is not :woke {
-      fail folder.error("", :canceled)
-    }
-  }
-}
-
-fn has_change_before(folder: io.Folder, place: Int) -> Bool {
-  match Disk.is_locked(folder.handle, 0, place) {
-    :locked => true
-    :unlocked => false
-    :failed(reason) => fail folder.error("", reason)
-  }
-}
-
-fn lock_if_free(folder: io.Folder, shared: Bool) -> io.Lock? {
-  folder.lock(0s, shared) catch io.Error { reason: :busy, .. } { return none }
 }
 
 fn read_if_present(folder: io.Folder, name: Str) -> List<u8>? {
