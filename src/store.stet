@@ -1,6 +1,6 @@
-// The register's folder. Each command waits for its turn (store/turns.stet), and `commit` is the
-// only way to change a register that exists.
-part store/turns
+// The register's folder. Each command waits for its turn (store/turns.stet), and then loads the
+// register (store/loading.stet). `commit` is the only way to change a register that exists.
+part store/loading, store/turns
 
 import file_changes
 import io
@@ -116,80 +116,11 @@ pub fn change<E>(path: Path, make_change: fn(edit Register) fails E) {
   }
 }
 
-fn read_if_present(folder: io.Folder, name: Str) -> List<u8>? {
-  folder.read(name) catch io.Error { reason: :missing, .. } { return none }
-}
-
 fn read_settings(folder: io.Folder) -> Settings {
   file = formats.settings_name
   if read_if_present(folder, file) is some(bytes) { return formats.parse_settings(bytes) }
   if is_unused(folder) { fail Problem.no_register }
   fail Damage { file, problem: "it's missing; restore it with the same init as before" }
-}
-
-fn list_squares(folder: io.Folder, root: Square) -> List<Square> {
-  folder.list_names().filter_map(name => formats.square_named(name, root))
-}
-
-fn load(folder: io.Folder, settings: Settings, area: Rectangle) -> Recovered {
-  claim if succeeds and area == geometry.everywhere { result.contents.was_all_read() }
-
-  // No command learns of an interrupted change without trying to make it last.
-  claim if succeeds and not result.contents.pending.is_empty() { io.Folder.sync called }
-
-  // It reads all of the squares that a search of the area has to.
-  claim before recovery.recover(_, files) {
-    every square: Square {
-      files.bytes.has(square)
-        == search.squares_to_read(settings.root(), files.listed, area).has(square)
-    }
-  }
-
-  // Recovery is told of every square that's listed and of pending.txt, and has the last word.
-  claim before recovery.recover(_, files) {
-    last list_squares returned squares
-      and files.listed == squares
-      and last read_if_present(_, name) returned bytes
-      and name == formats.pending_name
-      and files.pending == bytes
-  }
-
-  claim if succeeds {
-    last recovery.recover returned recovered and identical(result, recovered)
-  }
-
-  root = settings.root()
-  listed = list_squares(folder, root)
-  wanted = search.squares_to_read(root, listed, area)
-  var bytes = Map<Square, List<u8>>()
-  for at, square in wanted {
-    invariant every each: Square { bytes.has(each) == wanted[..at].has(each) }
-
-    bytes[square] = folder.read(formats.name_of(square, root))
-  }
-
-  pending = read_if_present(folder, formats.pending_name)
-  files = Files { listed, bytes, pending }
-  found = recovery.recover(settings, files)
-  for square in found.incomplete {
-    var warning = "grove: {formats.name_of(square, root)} is incomplete, so it doesn't count"
-    if checksum.flaw_in(files.bytes[square]) is some(:wrong_ending(advice)) {
-      warning.add("; {advice}")
-    }
-
-    io.print_error(warning)
-  }
-
-  // Someone who sees an interrupted change won't repeat it, even if they only see it in a refusal.
-  // So a power cut mustn't undo it now. On a failing disk, it's better to warn than to keep them
-  // from reading the register.
-  if not found.contents.pending.is_empty() {
-    folder.sync() catch e {
-      io.print_error("grove: {e.unquoted()}; a power cut may still undo the latest change")
-    }
-  }
-
-  found
 }
 
 // The change happens when the pending file is saved. From then on, each step keeps the folder in a
