@@ -10,9 +10,9 @@ import ./layout { Capacity }
 import ./plan
 import ./recovery { Recovered }
 import ./register { Refusal, Register }
-import ./seedling { Seedling, Status, Tag, Totals }
+import ./seedling { Seedling, Status, Tag }
 import ./store
-import ./survival { Period, Survival }
+import ./survival { Period, Survival, Totals }
 import ./user_lines
 
 // Nothing writes, renames or removes a register's files in any other way.
@@ -121,8 +121,8 @@ fn run(folder: Path, command: Command) {
     :history(tag) => print_history(store.read(folder).register.find(tag))
     :list(search) => print_seedlings(store.seedlings_within(folder, search.area()))
     :totals(search) => {
-      area = search.area()
-      Console.print(Totals.within(area, store.seedlings_within(folder, area)).summary())
+      seedlings = store.seedlings_within(folder, search.area())
+      Console.print(Totals.of(seedlings).summary())
     }
     :survival(from, to, search) => {
       period = period_between(from, to)

@@ -85,6 +85,13 @@ pub fn read(path: Path, area: Rectangle = geometry.everywhere) -> Recovered {
 }
 
 pub fn seedlings_within(path: Path, area: Rectangle) -> List<Seedling> {
+  // The reports count all that they're given, so nothing outside the area may get through.
+  claim if succeeds {
+    last read(_, searched) returned found
+      and searched == area
+      and result == found.register.within(area)
+  }
+
   read(path, area).register.within(area)
 }
 

@@ -1,6 +1,56 @@
-// Survival as it was seen between two dates.
+// The two reports of survival. `Totals` goes by each seedling's present status, and `Survival` by
+// what was seen between two dates. Both are given just the seedlings in the rectangle.
+import ./geometry { Rectangle }
 import ./history { Date, Finding, History }
+import ./register { Register }
 import ./seedling { Seedling, Status }
+
+type Percent = Decimal(1)
+
+// Survival is rounded down, so that 100.0% means that none has died.
+fn percent(alive: Int, all: Int) -> Percent {
+  require 0 <= alive <= all and all > 0
+
+  Percent.from_ratio(alive * 100, all, :down) else panic("it's at most 100")
+}
+
+pub data Totals { alive: Size, dead: Size }
+
+pub fn Totals.of(seedlings: [Seedling]) -> Totals {
+  claim result.alive == seedlings.count(each => each.status() == :alive)
+  claim result.dead == seedlings.count(each => each.status() == :dead)
+
+  // No seedling is left out or counted twice.
+  claim result.alive + result.dead == seedlings.size
+
+  Totals {
+    alive: seedlings.count(each => each.status() == :alive),
+    dead: seedlings.count(each => each.status() == :dead),
+  }
+}
+
+pub proof fn totals_count_the_rectangle(register: Register, area: Rectangle, totals: Totals) {
+  require totals == Totals.of(register.within(area))
+
+  claim totals.alive == register.by_tag.values().count(each => each.counts_as(:alive, area))
+  claim totals.dead == register.by_tag.values().count(each => each.counts_as(:dead, area))
+
+  // No seedling in the area is left out or counted twice, even on its edge.
+  claim totals.alive + totals.dead == register.by_tag.values().count(each => {
+    area.west <= each.position.x <= area.east and area.south <= each.position.y <= area.north
+  })
+}
+
+pub fn Totals.summary(self) -> Text {
+  planted = @alive + @dead
+  counts = "{planted} planted, {@alive} alive, {@dead} dead"
+  if planted == 0 { return counts }
+  "{counts}, {percent(@alive, planted)}% survival"
+}
+
+expect Totals { alive: 0, dead: 0 }.summary() == "0 planted, 0 alive, 0 dead"
+expect Totals { alive: 2, dead: 1 }.summary() == "3 planted, 2 alive, 1 dead, 66.6% survival"
+expect Totals { alive: 9999, dead: 1 }.summary().ends_with("99.9% survival")
 
 // A period includes both of its dates.
 pub data Period { from: Date, to: Date } where from <= to
@@ -76,7 +126,7 @@ pub fn Survival.summary(self) -> Text {
   counts = "{known + @unchecked} planted, {@alive} alive, {@dead} dead, "
     + "{@dead_earlier} dead earlier, {@unchecked} unchecked"
   if @alive + @dead == 0 { return counts }
-  "{counts}, {seedling.percent(@alive, known)}% survival"
+  "{counts}, {percent(@alive, known)}% survival"
 }
 
 expect Survival { alive: 0, dead: 0, dead_earlier: 1, unchecked: 2 }.summary()
