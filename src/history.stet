@@ -84,6 +84,9 @@ pub fn History.record(edit self, date: Date, status: Status?) {
 }
 
 // A history keeps no trace of the order in which two dates were recorded.
+//
+// Nothing calls this. It's only here so that its claim is proved, and it can't be a `proof fn`
+// because `record` edits the history.
 pub fn order_is_forgotten(history: History, a: (Date, Status?), b: (Date, Status?)) -> Bool {
   require a.0 != b.0
 

@@ -129,7 +129,7 @@ fn seedlings_to_record(seedlings: [Seedling], found: Recovered) -> List<Seedling
   var doubted = List<Seedling>()
   for at, each in seedlings {
     if overridden.has(each.tag)
-        or not found.register.has_likely_at(each, at)
+        or found.register.get_likely_at(each.tag, at) != each
         or found.root.has_any_at(each.position, leftovers) {
       doubted.push(each)
     }
@@ -164,7 +164,7 @@ fn tags_to_remove(found: Recovered, changed: Register) -> Set<Tag> {
     }
 
     tag = found.register.by_tag.key_at(at)
-    if not changed.has_tag_likely_at(tag, at) { removed.add(tag) }
+    if changed.get_likely_at(tag, at) is none { removed.add(tag) }
   }
 
   removed

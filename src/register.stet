@@ -47,23 +47,14 @@ spec fn changes_only(tag: Tag, was: Register, now: Register) -> Bool {
   }
 }
 
-spec fn Register.grew_from(self, was: Register) -> Bool {
-  @land == was.land and every tag, _ in was.by_tag { @by_tag.has(tag) }
-}
-
 pub fn Register.has(self, seedling: Seedling) -> Bool { @by_tag.get(seedling.tag) == seedling }
 
 // A change keeps the seedlings in order, so looking at the same place first saves most lookups.
-pub fn Register.has_likely_at(self, seedling: Seedling, at: Size) -> Bool {
-  claim result == @has(seedling)
+pub fn Register.get_likely_at(self, tag: Tag, at: Size) -> read Seedling? {
+  claim result == @by_tag.get(tag)
 
-  (at < @by_tag.size and @by_tag.value_at(at) == seedling) or @has(seedling)
-}
-
-pub fn Register.has_tag_likely_at(self, tag: Tag, at: Size) -> Bool {
-  claim result == @by_tag.has(tag)
-
-  (at < @by_tag.size and @by_tag.key_at(at) == tag) or @by_tag.has(tag)
+  if at < @by_tag.size and @by_tag.key_at(at) == tag { return @by_tag.value_at(at) }
+  @by_tag.get(tag)
 }
 
 pub fn Register.within(self, area: Rectangle) -> List<Seedling> {
@@ -180,7 +171,7 @@ pub fn Register.remove(edit self, tag: Tag) {
 }
 
 pub fn Register.survey(edit self, date: Date, observations: [Observation]) {
-  claim @grew_from(old self) and every tag, _ in @by_tag { (old @by_tag).has(tag) }
+  claim @land == old @land and every tag: Tag { @by_tag.has(tag) == (old @by_tag).has(tag) }
   claim succeeds == every seen in observations { (old @by_tag).has(seen.tag) }
   claim if succeeds {
     every tag, was in old @by_tag { is_surveyed(was, @by_tag[tag], date, observations) }
