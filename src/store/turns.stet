@@ -36,7 +36,7 @@ fn wait_for_turn(folder: io.Folder, shared: Bool) -> io.Lock {
 // This lock only has to be seen, and keeps nobody out. It's shared because an exclusive one needs a
 // handle that's open for writing, which a folder's never is. That also lets two changes that come
 // in the same microsecond have one place.
-fn hold_place(folder: io.Folder, place: Int) {
+fn hold_place(folder: io.Folder, place: Size) {
   if Disk.lock(folder.handle, place, 1, :shared) is :failed(reason) {
     fail folder.error("", reason)
   }
