@@ -199,3 +199,15 @@ test "a finding can be repaired by hand" with scenarios {
     expect grove("history 1") == "2025-06-12 alive\n2026-06-10 dead\n"
   })
 }
+
+test "a repair with CR LF is refused, even with the last line that it's given" with scenarios {
+  with_register(["plant 1 1 1"], () => {
+    lines = "square 0.00 0.00 10.24\r\n1 1.00 1.00 alive\r\n"
+    write_file("plot/square.txt", "{lines}end 0\r\n")
+    [_, end, _] = run_command("plot list").stderr.split('`').map(part => Text(part))
+      else panic("it quotes the last line")
+    write_file("plot/square.txt", "{lines}{end}{each("\r\n", "\n")}")
+    outcome = run_command("plot list")
+    expect outcome.exit_code == 4 and outcome.stderr.starts_with("grove: square.txt: ")
+  })
+}

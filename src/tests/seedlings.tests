@@ -61,6 +61,12 @@ test "a removed seedling's tag is as if it had never been used" with scenarios {
   })
 }
 
+test "a repeated removal takes out a seedling that was planted in between" with scenarios {
+  with_register(["plant 4 1 1", "remove 4", "plant 4 5 5"], () => {
+    expect grove("remove 4") == "" and grove("list") == ""
+  })
+}
+
 test "removing the last seedling leaves an empty register that works" with scenarios {
   with_register(three + ["remove 1", "remove 2", "remove 3"], () => {
     expect grove("squares") == "square.txt 0.00 0.00 10.24 0\n"

@@ -57,6 +57,16 @@ test "a date is a real day from 1900 to 2099" with scenarios {
   })
 }
 
+test "a finding with a mistyped future year gives the status until it's withdrawn" with scenarios {
+  with_register(["plant 1 1 1"], () => {
+    _ = grove("survey 2062-06-10", "1 alive")
+    _ = grove("survey 2026-06-11", "1 dead")
+    expect grove("show 1") == "1 1.00 1.00 alive\n"
+    _ = grove("survey 2062-06-10", "1 none")
+    expect grove("show 1") == "1 1.00 1.00 dead\n"
+  })
+}
+
 test "a period includes both of its dates, and can't run backward" with scenarios {
   with_register(three, () => {
     _ = grove("survey 2026-06-09", "1 alive\n2 dead")
