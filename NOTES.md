@@ -34,9 +34,9 @@ None.
   in centimeters that exceeds the land's. No square is smaller than a centimeter.
 - A square includes its west and south edges, so a seedling on a boundary belongs to the square
   that's east or north of it.
-- A square is crowded if it has more seedlings than the capacity. Four neighbors are sparse if they
-  have at most half the capacity together. But seedlings that all share one position stay in one file,
-  however many they are, and squares rejoin if that's all that they hold.
+- Four neighbors are sparse if their seedlings number at most half the capacity. Seedlings that all
+  share one position stay in one file, however many they are, and squares rejoin if that's all that
+  they hold.
 
 ### Commands
 - An option that's given twice makes the command line wrong, even if its values are equal, unless a

@@ -1,63 +1,96 @@
 # grove
 
-A tree planting register for Linux that keeps one small text file for each map square. A crowded
-square splits into four, sparse neighbors rejoin, and a power cut loses no seedling.
+grove keeps the register of a tree planting project. It records where each seedling stands and what
+each survey found, and tells you how many have survived in any rectangle of the land.
+
+It's a Linux command, made for a laptop whose power may fail at any moment. A register is a folder
+with one small text file for each map square. A crowded square splits into four, sparse neighbors
+rejoin, and a power cut loses no seedling. That needs a file system with a journal, such as ext4. On
+FAT or exFAT, a power cut can lose a file that's being replaced.
 
 Build it with `stet release -o out/grove`, and put out/ on your PATH.
 
-    $ grove hill init 0 0 100 100 --capacity 2    # the land's corners. The usual capacity is 200
-    $ grove hill plant 1 10 10                    # a tag number, then meters east and north
-    $ grove hill plant 2 81.92 20.5
-    $ echo "3 90 95 alive" | grove hill import    # any number of lines, as one change
-    $ grove hill mark 2 dead
-    $ grove hill move 3 40 45
-    $ grove hill plant 41 20 20
-    $ grove hill remove 41                        # it was a mistake, and its tag is free again
-    $ grove hill show 3
-    3 40.00 45.00 alive
-    $ grove hill totals --within 20 20 100 100    # two opposite corners. Edges are included
-    2 planted, 1 alive, 1 dead, 50.0% survival
-    $ grove hill list --within 0 0 50 50
-    1 10.00 10.00 alive
-    3 40.00 45.00 alive
-    $ grove hill squares                          # file, west, south, side, seedlings
-    square-sw-sw.txt 0.00 0.00 40.96 1
-    square-sw-se.txt 40.96 0.00 40.96 0
-    square-sw-nw.txt 0.00 40.96 40.96 1
-    square-sw-ne.txt 40.96 40.96 40.96 0
-    square-se.txt 81.92 0.00 81.92 1
-    square-nw.txt 0.00 81.92 81.92 0
-    square-ne.txt 81.92 81.92 81.92 0
+## A season's work
 
-A survey records what a crew found on one date, and `survival` counts only what was seen.
+Start a register in a new folder, which is called `hill` here. Give it two opposite corners of the
+land, each as meters east and then meters north.
 
-    $ printf '1 alive\n2 dead\n' | grove hill survey 2025-06-12
-    $ printf '1 alive\n3 none\n' | grove hill survey 2026-06-10   # none withdraws that date's finding
-    $ grove hill history 1
-    2025-06-12 alive
-    2026-06-10 alive
-    $ grove hill survival 2026-06-01 2026-06-30   # both dates are included. It takes --within too
-    3 planted, 1 alive, 0 dead, 1 dead earlier, 1 unchecked, 50.0% survival
-    $ grove hill unchecked 2026-06-01 2026-06-30  # what's left for the crew
-    3 40.00 45.00 alive
+    $ grove hill init 0 0 100 100
 
-Each seedling is judged by its latest finding up to the second date. If that's before the first, it's
-dead earlier if it was dead, and otherwise unchecked. Survival is alive ÷ (alive + dead + dead
-earlier). `show`, `list` and `totals` give a seedling's latest finding, if it has any, and `mark` and
-`import` can't contradict that. To correct a finding, enter a survey of its date again. Only a survey
-can take a finding away, so `remove` refuses a seedling until its findings are withdrawn with `none`.
-An import's line that agrees with the latest finding changes nothing, so it's harmless to import what
-`list` just printed.
+Import the planting. Each line has the whole number on a seedling's tag, its position and its status.
+Real lines would come from a file, as in `grove hill import < planting.txt`.
 
-The percentage from `survival` reads low while a visit is unfinished, because all the earlier dead
-count already, and the living only count once they're seen. One visit read 26.6% with a tenth of the
-land revisited, and 72.1% at the end. So quote it for a rectangle that the crew has finished.
+    $ printf '1 10 10 alive\n2 81.92 20.5 alive\n3 40 45 alive\n4 90 95 alive\n' | grove hill import
 
-The exit code is 1 if a request is refused, 2 for a wrong command line, 3 if the folder or the input
-can't be read or written, and 4 if a file is damaged or missing. It's 101 if the output can't be
-written, or 141 if that's a closed pipe. A change that exits with 0 is on the disk. If you aren't
-sure that a command finished, it's safe to repeat it. If a removal was recorded the first time, the
-repeat exits with 1 and says that there's no such seedling.
+When a crew has been out, enter a survey with the date of the visit. Each line is a *finding*, which
+says whether one seedling was alive or dead.
+
+    $ printf '1 alive\n2 dead\n3 alive\n' | grove hill survey 2026-06-10
+
+Ask for survival between two dates, both of which are included. `unchecked` then lists the seedlings
+that the crew has yet to see.
+
+    $ grove hill survival 2026-06-01 2026-06-30
+    4 planted, 2 alive, 1 dead, 0 dead earlier, 1 unchecked, 66.6% survival
+    $ grove hill unchecked 2026-06-01 2026-06-30
+    4 90.00 95.00 alive
+
+To ask about part of the land, add `--within` and two opposite corners of a rectangle. A rectangle
+includes its edges, so two that share an edge both count a seedling that's on it.
+
+    $ grove hill survival 2026-06-01 2026-06-30 --within 0 0 50 50
+    2 planted, 2 alive, 0 dead, 0 dead earlier, 0 unchecked, 100.0% survival
+
+Each seedling is judged by its latest finding up to the second date. If that finding is before the
+first date, the seedling is dead earlier if it was dead, and otherwise unchecked, as it is with no
+finding. Survival is alive ÷ (alive + dead + dead earlier).
+
+The percentage reads low while a visit is unfinished, because all the earlier dead count already, and
+the living only count once they're seen. So quote it for a rectangle that the crew has finished.
+
+## The other commands
+
+Each of these follows `grove FOLDER`, and `grove --help` lists them all.
+
+| Command | What it does |
+|-|-|
+| `plant TAG X Y` | It records one new seedling. |
+| `move TAG X Y` | It corrects a seedling's position. |
+| `mark TAG STATUS` | It records that a seedling is `alive` or `dead`, with no date. |
+| `remove TAG` | It takes out a seedling that was entered by mistake, and frees its tag. |
+| `show TAG` | It prints a seedling's position and status. |
+| `history TAG` | It prints a seedling's findings, oldest first. |
+| `list` | It prints every seedling, or those `--within` a rectangle. |
+| `totals` | It counts those same seedlings by their status. |
+| `squares` | It prints each square's file, west edge, south edge, side and number of seedlings. |
+| `recover` | It tidies the folder after a crash, as the next change would. |
+
+A square is crowded if it has more than 200 seedlings, unless you give `init` another `--capacity`.
+
+## Correcting mistakes
+
+A seedling's status is that of its latest finding. If it has none, it's what `plant`, `mark` or
+`import` last recorded. `mark` and `import` can't contradict the latest finding. An import's line that
+agrees with it changes nothing, so it's harmless to import what `list` just printed.
+
+A seedling has at most one finding for each date. To correct it, enter a survey of that date again,
+and to withdraw it, write `none` as the status. `remove` refuses a seedling until all of its findings
+are withdrawn.
+
+grove doesn't compare a survey's date with today's. So a survey with a mistyped future year gives the
+status until it's withdrawn, whatever the real surveys find. `history` shows such a date.
+
+    $ echo '2 alive' | grove hill survey 2062-06-10
+    $ grove hill show 2
+    2 81.92 20.50 alive
+    $ grove hill history 2
+    2026-06-10 dead
+    2062-06-10 alive
+    $ echo '2 none' | grove hill survey 2062-06-10
+    $ grove hill show 2
+    2 81.92 20.50 dead
+
+## Working at the same time
 
 Several people can work at once. Reads run side by side, and changes take turns in the order that they
 came. A change waits for the reads that are already running, and later reads wait for the change.
@@ -67,6 +100,20 @@ keeps nobody waiting.
 With a million seedlings, a change took 0.6 s and 250 MB, since it reads every square. Totals for
 one hectare took 0.02 s, since they read only the squares that it touches. After five surveys of them
 all, a change took 1.3 s and 520 MB, `survival` 0.9 s, and a sixth survey 7 s and 1.1 GB.
+
+## After a failure or a crash
+
+A change that exits with 0 is on the disk. The exit code is 1 if a request is refused, 2 for a wrong
+command line, 3 if the folder or the input can't be read or written, and 4 if a file is damaged or
+missing. It's 101 if the output can't be written, or 141 if that's a closed pipe.
+
+If you aren't sure that a command finished, you can repeat it, but that's safe only if nothing has
+changed since. A repeated `remove 4` takes out a 4 that was planted in between. Otherwise, if the
+removal was recorded the first time, the repeat exits with 1 and says that there's no such seedling.
+
+**Leave pending.txt alone after a crash.** It holds the change that was interrupted, and deleting it
+can lose a seedling with no warning. Every command takes it into account, and the next change or
+`recover` finishes the work and removes it.
 
 ## Backing up
 
@@ -86,136 +133,80 @@ A plain copy, by `cp`, `tar`, `rsync` or a file manager, is unsafe if any comman
 register while it runs. It can take some squares from before a change and others from after it, and
 then lack a seedling, though it opens with no warning. So can a copy that leaves out pending.txt.
 
-To restore a backup, replace the whole folder while nobody is using it, since an older file that
-replaces a newer one isn't noticed.
+To restore a backup, replace the whole folder while nobody is using it. An older square or pending.txt
+that's put back, even beside the newer files, can undo later changes or bring back a removed seedling,
+with no warning.
 
-## The files, and what a crash leaves
+## The files, and repairing them
 
 register.txt has the land and the capacity. A square's file is named for the quarters that lead to
-it, as in square-nw-se.txt, and has a line for each seedling. Every file ends with a checksum.
-
-A seedling's line has its tag, its position, the status that `plant`, `mark` or `import` last
-recorded, and then any findings, as in `1 10.00 10.00 alive 2025-06-12 alive 2026-06-10 dead`.
+it, as in square-nw-se.txt. It has a line for each seedling, with its tag, its position, the status
+that `plant`, `mark` or `import` last recorded, and then any findings, as in
+`1 10.00 10.00 alive 2025-06-12 alive 2026-06-10 dead`. A file is *complete* if it ends with the right
+checksum and one newline.
 
 A change saves its seedlings in pending.txt, where a removal is a line such as `41 removed`. It
-writes the new squares, removes the old ones, and then removes pending.txt. So a crash may leave
-parents beside their children. The children count if all four are complete, and otherwise the parent
-does. pending.txt overrides both. Every command reads the folder that way, and the next change
-tidies it, as does `grove FOLDER recover`.
+writes the new squares, removes the old ones, and then removes pending.txt. So a crash may leave a
+parent beside its children. The children count if all four are complete, or have split into complete
+children of their own, and otherwise the parent does. The squares that count are called *active*, and
+pending.txt overrides them all.
 
 If a file is reported as damaged, correct its lines in an editor, and make `end 0` the last one. The
 next command's message then gives the right last line. The file must end with exactly one newline
-after it, and the message says so if it doesn't.
+after it, and the message says so if it doesn't. Save it with Linux line endings, not CR LF, which is
+refused with a message that doesn't name the cause.
 
 If a parent and its children disagree, as they may after part of a backup is restored, move the older
 files out of the folder. The file that's named may be the newer one.
 
 ## What's proved
 
-The proofs are about the seedlings that each file holds. They stop at the text of the files, and at
-what the disk does with it. A seedling includes its findings, so whatever keeps it keeps them too.
-A file is *complete* if it ends with the right checksum and one newline, and a square is *active* if
-its file is the one that counts for its land.
+`stet prove` proves these things for every input, and `stet prove --list-claims` gives their exact
+words. They're about the seedlings and findings that each file holds. They don't cover the text of the
+files, what the disk does with it, or whether the files are the latest ones.
 
-No proof says that the files are the latest ones. If an older file is put back, even beside the newer
-ones, it can undo later changes or bring back a removed seedling, with no warning. Deleting
-pending.txt after a crash can lose a seedling too.
-
-**Squares** (src/layout.stet, src/takeover.stet)
-- The squares that are chosen by splitting and rejoining leave no gap and don't overlap. Each
-  seedling is given to just the one that it stands in, even on a boundary, and no total changes in
-  any rectangle.
-- Splitting always ends, and a square whose seedlings all share one position isn't split.
-- Whichever files are complete, each position is in exactly one active square, or else they leave a
-  gap and recovery stops. At every depth, a square isn't active if its four children are complete,
-  and nothing inside it is active unless they are. A child is also complete if its own four are.
-
-**Recovery** (src/recovery.stet)
-- If recovery succeeds, the register has just the seedlings in pending.txt and in the complete files
-  that were read. Where pending.txt lists or removes a tag, it overrides the other files.
-- Recovery doesn't refuse files that are *consistent*, which means that:
-  - they can be parsed, and they cover the land;
-  - each tag has one seedling, which is on the land;
-  - each seedling is once in pending.txt, or else once in every complete file whose square it
-    stands in;
-  - pending.txt doesn't both list a seedling and remove it.
-
-**Changes and crashes** (src/main.stet, src/register.stet, src/plan.stet, src/store.stet)
-- Planting, moving or marking a seedling in memory changes that one as asked, and no other.
-- A removal in memory is refused if the tag is unknown or the seedling has findings, and for no other
-  reason. The register that `remove` plans to save lacks that seedling, and has every other as it
-  was. No other command's change takes a seedling out.
-- A change plans to leave one file for each square that splitting and rejoining chose, and no other
-  square's. Those files hold the changed register, with no need for pending.txt.
-- If a change stops after saving pending.txt, while it writes the new squares or removes the old ones,
-  the files are consistent, and recovery returns exactly the changed register. That holds however many
-  changes in a row are interrupted.
-- A change takes the lock before it reads the squares. It writes no square until pending.txt has
-  been saved, if there's anything to record, and incomplete files have been set aside. It removes no
-  square until the step that writes the new ones has succeeded, and then just those that it planned
-  to. It removes pending.txt after that, and doesn't succeed until it has.
-- No command tries for the lock unless its latest look found no earlier change waiting or running.
-  That the look finds them is only tested.
-- A command that finds a change in pending.txt asks the disk to keep it before going on. Only the
-  asking is proved: on a failing disk, a command that only reads will warn and still answer.
-- `init` writes a square only after it has found the folder unused. In any other folder it writes
-  just register.txt, and only if recovery accepts the squares with those settings.
-
-**Surveys** (src/history.stet, src/register.stet, src/survival.stet)
-- A seedling has at most one finding for each date. Its status is that of the latest, or as it was
-  marked if it has none. A mark of a known seedling is refused if it contradicts the latest, and for
-  no other reason.
-- A survey in memory is refused if it has an unknown tag. Otherwise each tag's last line sets or
-  withdraws its finding for that date, and nothing else changes. No other command makes a survey, and
-  planting, moving and marking keep a known seedling's findings.
-- An import in memory changes nothing about a seedling that has findings, and is refused if a line
-  contradicts the latest. If every line gives a seedling's present position and status, as a listing
-  does, it's accepted and changes no seedling.
-- Recording two different dates for a seedling gives the same history in either order.
-- `survival` judges each seedling that it's given by the latest finding on or before TO, so a later
-  one changes nothing. It counts each once, and as alive only if it was found alive between the
-  dates. `unchecked` picks just those that it counts as unchecked.
-
-**Searches** (src/search.stet, src/seedling.stet)
-- A search with `--within` may skip the squares outside its rectangle. It finds the same seedlings
-  there as reading every square would, as long as neither way reports damage. Skipping squares never
-  makes consistent files look inconsistent.
-- The totals of a list of seedlings count each one in the rectangle once.
+- **Each seedling is in exactly one active square,** even on a boundary. Splitting and rejoining leave
+  no gap and change no total. Splitting always ends, and a square whose seedlings all share one
+  position isn't split. Children take over only when all four are complete, as described above.
+- **Recovery loses no seedling and makes none up.** If it succeeds, the register has just the
+  seedlings that the complete files give, of those that were read, with pending.txt overriding them.
+- **An interrupted change loses nothing.** If a change stops between any of its steps after saving
+  pending.txt, recovery returns exactly the changed register, however many changes in a row are
+  interrupted. A change takes the lock before it reads the squares, does its steps in the order given
+  above, and doesn't succeed until they're done. What a crash leaves on the disk is only tested.
+- **Changes in memory keep these rules.** Planting, moving, marking or removing a seedling changes no
+  other. Only `remove` takes one out, and never one that has findings. A survey sets or withdraws only
+  its own date's findings, and two dates give a seedling the same history in either order. A mark or
+  an import can't contradict the latest finding, and importing a listing changes no seedling.
+- **The reports count each seedling that they're given once.** `survival` counts one as alive only if
+  it was found alive between the dates, and ignores any finding after them. `unchecked` picks just
+  those that it counts as unchecked.
+- **A search of a rectangle misses nothing** by skipping the squares outside it. It finds the same
+  seedlings there as reading every square would, as long as neither way reports damage.
 
 ## What's only tested
 
-- That a kill, a power cut or a failing disk leaves the folder as it was, or in one of the states
-  above. That's simulated at the file operations of splits, rejoins, moves, removals and surveys,
-  of a `recover` or a change that follows a crash, and of setting a file aside. The built program is
-  also killed as it runs.
-- That the lock is held to the end, so that simultaneous commands take turns. That a change gets
-  its turn while reads keep arriving, as a read does among changes, and what a long wait prints.
-- That a backup holds all or none of each change. test/backup.sh runs the lines above, while other
-  commands change the register and are killed.
-- The names and the text of the files: that what's written reads back, and that a damaged file is
-  seen to be incomplete and can be repaired as its message says.
-- Which file a report of damage names, and which folders `init` takes for unused.
-- That `plant`, `move`, `mark`, `import` and `survey` save just the change in memory that was asked
-  for, and what else an import does with new seedlings and those that have no findings.
-- That importing the text that `list` printed leaves every square's file as it was.
-- That `list`, `totals`, `survival` and `unchecked` are given all of the rectangle's seedlings, and no
-  others.
-- Reading the command line and the input, what's printed, and the percentages.
-- That sparse squares rejoin, and the exact point at which a square splits or rejoins.
+`stet test --scripts` runs the tests. Those of the whole program are in src/tests/, with a file for
+each subject, and the scripts in test/ run the built program.
 
-Planting, moving, marking, removing, importing, surveying and searching are also compared with a
-plain model, on small lands of different shapes, places and capacities. The commands are run on a
-million seedlings, which are surveyed five times.
+- Kills, power cuts and failing disks are simulated at the file operations of splits, rejoins, moves,
+  removals, surveys and recoveries. The built program is also killed as it runs.
+- Commands are run at the same time, to see that they take turns and that none is shut out.
+- Files are read back after they're written, and damaged ones are reported and repaired as their
+  messages say.
+- The commands are compared with a plain model, on small lands of many shapes. That tests that each one
+  saves the change that was asked for, prints the right seedlings and percentages, and splits and
+  rejoins squares when it should. They're also run on a million seedlings.
+- Other tests cover the command line, the input, the messages, and which folders `init` takes for
+  unused.
+- The examples and the backup on this page are run from their very lines.
 
 ## What's checked as it runs
 
-Whenever files are read, it's checked that they're complete, that each seedling is in its square and
-on the land, that no tag is used twice, that pending.txt doesn't both list a seedling and remove it,
-and that a complete file that's no longer active has no seedling that the active ones lack or record
-differently. The proof about recovery relies on these checks.
+Whenever files are read, grove checks that they're complete, that each seedling is in its square and
+on the land, and that no tag is used twice. It also checks that pending.txt doesn't both list a
+seedling and remove it, and that a complete file that isn't active has no seedling that the active ones
+lack or record differently. The proof about recovery relies on these checks.
 
 A search checks only the squares that it reads, so it can miss a tag that's also in another square.
 `list` or `totals` without `--within` checks them all.
-
-All of this needs a file system with a journal, such as ext4. On FAT or exFAT, a power cut can lose
-a file that's being replaced.
